@@ -1,0 +1,17 @@
+// The e-mail address that names an account.
+import smtp
+
+// An address has only one spelling, so another one can't be used to get around its limit.
+pub type Address = distinct Text where is_canonical(it)
+
+fn is_canonical(text: Str) -> Bool {
+  text == text.lower_ascii() and smtp.Address.parse(text) is not none
+}
+
+// Accepts an address in any case.
+pub fn Address.parse(text: Str) -> Address? { Address.of(text.lower_ascii()) }
+
+expect Address.parse("Ann@Example.COM") == Address.parse("ann@example.com")
+expect Address.parse("ann@example.com") is not none
+expect Address.parse(each("", "ann", "ann@", "a@b@c.test", "a\r@b.test", "änn@b.test")) is none
+expect Address.parse("{"a".repeat(300)}@example.com") is none

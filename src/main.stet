@@ -1,0 +1,35 @@
+// password-reset --listen HOST:PORT
+//
+// A line server for password resets. README.md has its settings and its protocol.
+import cli
+import net
+import system
+import tasks
+import server/config
+import server/listener
+import server/saved_state
+import ./state { database }
+import ./talk
+
+data Options is cli.Cli {
+  listen: net.Address,  // where clients connect
+}
+
+fn main() {
+  system.private_file_modes()  // so that this machine's other users can't read what it saves
+  Options { listen: address } = cli.read<Options>("password-reset")
+  staff_keys = config.tokens_from_env("STAFF_KEYS")
+  with saved_state.Store = database.open() {
+    database.upkeep().run(() => {
+      has_listened = listener.serve(
+        address.host,
+        address.port,
+        talk.options,
+        port => Console.line("listening on {address.line_with_port(port)}"),
+        connection => talk.handle_connection(edit connection, staff_keys),
+        talk.send_goodbye,
+      )
+      if not has_listened { tasks.quit(1) }
+    })
+  }
+}

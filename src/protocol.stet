@@ -1,0 +1,40 @@
+// The requests and replies, each of which is one line. README.md describes them.
+import ./address { Address }
+
+pub const max_line_size = 4_096
+
+pub type Request = add(address: Address, staff_key: Text)
+
+// A reply is one of these fixed lines, so it can't repeat anything that's secret.
+pub table Reply | line: Str         | ends_connection: Bool {
+  ok            | "OK"              | false
+  malformed     | "ERR malformed"   | false
+  unavailable   | "ERR unavailable" | false
+  denied        | "ERR denied"      | true
+  // The client may be speaking another protocol, so its later lines mustn't run as commands.
+  unknown       | "ERR unknown"     | true
+}
+
+pub fn parse(line: [u8]) -> Request fails Reply {
+  (command, rest) = line.cut(' ')
+  arguments = rest else []
+  match command.utf8_lossy().upper_ascii() {
+    "ADD" => {
+      (address, staff_key) = split_word(arguments)
+      :add(parse_address(address), parse_text(staff_key))
+    }
+    else => fail Reply.unknown
+  }
+}
+
+// Returns the first word, and all that follows the space after it.
+fn split_word(arguments: [u8]) -> ([u8], [u8]) {
+  (word, rest) = arguments.cut(' ')
+  (word, rest else fail Reply.malformed)
+}
+
+fn parse_text(bytes: [u8]) -> Text { bytes.utf8() else fail Reply.malformed }
+
+fn parse_address(word: [u8]) -> Address {
+  Address.parse(parse_text(word)) else fail Reply.malformed
+}
