@@ -3,7 +3,7 @@ import server/store
 import ./tokens { Digest }
 
 pub const max_tokens_per_window = 3
-const window = 1h
+pub const window = 1h
 
 // This is as long as the window, so the last token still works while more are being refused.
 pub const token_lifetime = 1h

@@ -11,6 +11,11 @@ fn is_canonical(text: Str) -> Bool {
 // Accepts an address in any case.
 pub fn Address.parse(text: Str) -> Address? { Address.of(text.lower_ascii()) }
 
+pub fn Address.mailbox(self) -> smtp.Mailbox {
+  address = smtp.Address.parse(Str(self)) else panic("an Address has been parsed once already")
+  smtp.Mailbox { name: "", address }
+}
+
 expect Address.parse("Ann@Example.COM") == Address.parse("ann@example.com")
 expect Address.parse("ann@example.com") is not none
 expect Address.parse(each("", "ann", "ann@", "a@b@c.test", "a\r@b.test", "änn@b.test")) is none

@@ -5,11 +5,16 @@ import server/config
 import server/rules
 import ./address { Address }
 import ./protocol { Reply, Request }
+import ./resets
 import ./state { database }
 
 pub fn run(request: Request, client: net.Conn, staff_keys: config.Tokens) -> Reply {
   match request {
     :add(address, staff_key) => add_account(address, staff_key, client, staff_keys)
+    :reset(address) => {
+      resets.request(address)
+      :ok
+    }
   }
 }
 

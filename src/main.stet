@@ -8,8 +8,11 @@ import tasks
 import server/config
 import server/listener
 import server/saved_state
+import ./resets
 import ./state { database }
 import ./talk
+import ./throttle { Throttle }
+import ./tokens { Mailer }
 
 data Options is cli.Cli {
   listen: net.Address,  // where clients connect
@@ -19,7 +22,8 @@ fn main() {
   system.private_file_modes()  // so that this machine's other users can't read what it saves
   Options { listen: address } = cli.read<Options>("password-reset")
   staff_keys = config.tokens_from_env("STAFF_KEYS")
-  with saved_state.Store = database.open() {
+  mailer = Mailer.from_settings()
+  with saved_state.Store = database.open(), Throttle = throttle.new() {
     database.upkeep().run(() => {
       has_listened = listener.serve(
         address.host,
@@ -28,6 +32,7 @@ fn main() {
         port => Console.line("listening on {address.line_with_port(port)}"),
         connection => talk.handle_connection(edit connection, staff_keys),
         talk.send_goodbye,
+        background: () => resets.run_queues(mailer),
       )
       if not has_listened { tasks.quit(1) }
     })

@@ -3,7 +3,7 @@ import ./address { Address }
 
 pub const max_line_size = 4_096
 
-pub type Request = add(address: Address, staff_key: Text)
+pub type Request = add(address: Address, staff_key: Text) | reset(address: Address)
 
 // A reply is one of these fixed lines, so it can't repeat anything that's secret.
 pub table Reply | line: Str         | ends_connection: Bool {
@@ -23,6 +23,7 @@ pub fn parse(line: [u8]) -> Request fails Reply {
       (address, staff_key) = split_word(arguments)
       :add(parse_address(address), parse_text(staff_key))
     }
+    "RESET" => :reset(parse_address(arguments))
     else => fail Reply.unknown
   }
 }

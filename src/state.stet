@@ -3,6 +3,7 @@ import server/saved_state
 import server/store
 import ./accounts { Account }
 import ./address { Address }
+import ./tokens { Digest }
 
 pub type State { accounts: store.Table<Address, Account> = store.Table() }
 
@@ -11,10 +12,24 @@ pub State is store.Tables
 pub const database = saved_state.Database<State>.new()
 
 pub State is saved_state.Stored {
+  keeps_jobs = true
+
   fn rules(_before: State, _after: State, edit _tx: saved_state.Tx) {}
 }
 
 // Leaves an account that already has this address as it is.
 pub fn State.add_account(edit self, address: Address) {
   if not @accounts.has(address) { @accounts.insert(address, Account()) }
+}
+
+pub fn State.can_issue(self, address: Address, now: Moment) -> Bool {
+  @accounts.get(address) is some(account) and not account.is_throttled(now)
+}
+
+// Returns false if there's no such account, or it's throttled.
+pub fn State.issue(edit self, address: Address, digest: Digest, now: Moment) -> Bool {
+  var account = @accounts.get(address) else return false
+  if not account.issue(digest, now) { return false }
+  @accounts.put(address, account)
+  true
 }

@@ -1,7 +1,13 @@
 // Reset tokens. Only this module can see a token's text, and the rest of the program has its
 // digest.
 import codec
+import error
+import settings
 import sha256
+import smtp
+import server/jobs
+import server/mail
+import ./address { Address }
 
 const random_bytes = 16
 
@@ -18,6 +24,40 @@ pub fn generate() -> Token { Sealed(codec.hex(Random.bytes(random_bytes))) }
 pub fn seal(take text: Text) -> Token { Sealed(text) }
 
 pub fn digest(token: Token) -> Digest { sha256.sha256(reveal token) }
+
+// ## Mail, which is a token's only way out
+
+pub unique type Mailer { relay: mail.Relay, sender: Address }
+
+pub fn Mailer.from_settings() -> Mailer {
+  if settings.text("SMTP") is some(relay) and relay == "log" {
+    fail settings.invalid("SMTP", "it can't be log, since that would put tokens in the log")
+  }
+
+  sender = settings.parsed("MAIL_FROM", Address.parse, "an e-mail address")
+    else fail settings.invalid("MAIL_FROM", "it isn't set")
+  Mailer { relay: mail.relay_plain("SMTP"), sender }
+}
+
+// Makes one try at mailing a token. `confirm` is called when the relay has all of the mail but its
+// last line, and unless it returns true, the relay discards the mail.
+pub fn Mailer.send(self, to: Address, token: Token, confirm: fn() -> Bool fails error.Error) {
+  message = smtp.Mail {
+    sender: @sender.mailbox(),
+    to: [to.mailbox()],
+    subject: "Reset your password",
+    text: """
+      Someone asked to reset the password for {to}.
+      If that wasn't you, ignore this mail, and don't give the token to anyone.
+
+      Token: {reveal token}
+
+      It works once, within an hour, and replaces any earlier token.
+      """,
+  }
+
+  jobs.require_sent(mail.try_send_smtp_if(@relay, "", message, confirm: confirm))
+}
 
 test "each token is new, and only its own text has its digest" {
   token = generate()

@@ -1,0 +1,78 @@
+// Turns reset requests into mail, through two saved queues. Every request joins the first, whatever
+// its address, and that's all that its reply waits for. Only then is the account looked up, and a
+// mail added to the second.
+import error
+import tasks
+import server/jobs
+import server/rules
+import ./address { Address }
+import ./state { database }
+import ./throttle { Throttle }
+import ./tokens { Mailer }
+
+const max_waiting_requests = 100_000
+
+// All requests have this one owner, so that their queue can be counted.
+const everyone = "everyone"
+
+data Requests {}
+Requests is jobs.Queue { name = "requests" }
+
+data Mails {}
+Mails is jobs.Queue { name = "mails" }
+
+// An account's mails go one at a time, so that the last to be sent has the token that works.
+const mail_options = jobs.Options { max_concurrent_per_owner: 1, give_up: :after(1h) }
+
+// Saves a request. Nothing here may depend on the accounts, since the caller can see it fail.
+pub fn request(address: Address) {
+  database.change(rules.no_caller(), (_, tx) => {
+    if Requests {}.count_for(tx, everyone) >= max_waiting_requests {
+      fail error.unavailable("too many reset requests are waiting")
+    }
+
+    Requests {}.add(edit tx, everyone, Text(address))
+  })
+}
+
+// Works through both queues until the server stops.
+pub fn run_queues(mailer: Mailer) {
+  _ = tasks.all(
+    () => Requests {}.run(
+      database,
+      :exact,
+      job => admit(address_of(job)),
+      (_, tx, address, is_admitted) => {
+        if is_admitted { Mails {}.add(edit tx, address, address) }
+      },
+    ),
+    () => Mails {}.run_calls(
+      database,
+      :one_peer,
+      job => mail_token(mailer, address_of(job)),
+      mail_options,
+    ),
+  )
+}
+
+fn address_of(job: jobs.Job<Text>) -> Address {
+  Address.of(job.value) else panic("only addresses are queued")
+}
+
+// A request that can't get a token isn't counted, so a stranger can't use up the owner's requests
+// without the owner being sent a token.
+fn admit(address: Address) -> Bool {
+  database.state().can_issue(address, Clock.now()) and Throttle.allow(address, Clock.monotonic())
+}
+
+// Each try makes a new token, so none has to be saved. It's issued only when the relay is about to
+// take the mail, so a try that fails sooner doesn't void the old token or count against the limit.
+fn mail_token(mailer: Mailer, address: Address) {
+  if not database.state().can_issue(address, Clock.now()) { return }
+
+  token = tokens.generate()
+  digest = tokens.digest(token)
+  mailer.send(address, token, confirm: () => {
+    database.change(rules.no_caller(), (state, tx) => state.issue(address, digest, tx.now))
+  })
+}
