@@ -1,12 +1,16 @@
 // Carries out each request. A change gets OK only once it's on disk.
+import error
 import net
+import server/account
 import server/auth_throttle
 import server/config
+import server/credentials
 import server/rules
 import ./address { Address }
 import ./protocol { Reply, Request }
 import ./resets
 import ./state { database }
+import ./tokens { Token }
 
 pub fn run(request: Request, client: net.Conn, staff_keys: config.Tokens) -> Reply {
   match request {
@@ -15,6 +19,8 @@ pub fn run(request: Request, client: net.Conn, staff_keys: config.Tokens) -> Rep
       resets.request(address)
       :ok
     }
+    :confirm(address, token, password) => confirm(address, token, password)
+    :login(address, password) => log_in(address, password, client)
   }
 }
 
@@ -26,5 +32,39 @@ fn add_account(address: Address, key: Str, client: net.Conn, staff_keys: config.
     }
     :invalid => :denied
     :try_later => :unavailable
+  }
+}
+
+fn confirm(address: Address, token: Token, password: Str) -> Reply {
+  // Hashing is slow, so only someone who has the token can make the server do it.
+  digest = tokens.digest(token)
+  if not database.state().accepts(address, digest, Clock.now()) { return :bad_token }
+  hash = account.check_and_hash(
+    password,
+    account.PasswordRules {},
+  ) catch error.Error { status: 400, .. } {
+    return :bad_password
+  }
+
+  // The token may have been used, replaced or outlived meanwhile, so this checks it again.
+  was_redeemed = database.change(rules.no_caller(), (state, tx) => {
+    state.redeem(address, digest, tx.now, hash)
+  })
+
+  if was_redeemed { :ok } else { :bad_token }
+}
+
+// The library slows down guessing, and takes as long over an address that has no password.
+fn log_in(address: Address, password: Str, client: net.Conn) -> Reply {
+  offered = credentials.wrap_password(Str(address), password)
+  outcome = account.authenticate_conn(client, offered, _ => {
+    database.state().password_hash(address).map(hash => (Text(address), hash, 0))
+  })
+
+  match outcome {
+    :known(_) => :ok
+    :unknown | :bad | :expired | :bad_with_reason(_) => :bad_login
+    :down => :unavailable
+    :failed(e) => fail e
   }
 }

@@ -5,6 +5,7 @@ import cli
 import net
 import system
 import tasks
+import server/account
 import server/config
 import server/listener
 import server/saved_state
@@ -23,7 +24,11 @@ fn main() {
   Options { listen: address } = cli.read<Options>("password-reset")
   staff_keys = config.tokens_from_env("STAFF_KEYS")
   mailer = Mailer.from_settings()
-  with saved_state.Store = database.open(), Throttle = throttle.new() {
+  account.reserve_hash_memory()
+  var recent_logins = account.MemoryLoginCache.new()
+  with saved_state.Store = database.open(),
+      Throttle = throttle.new(),
+      account.LoginCache = edit recent_logins {
     database.upkeep().run(() => {
       has_listened = listener.serve(
         address.host,

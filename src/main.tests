@@ -56,6 +56,25 @@ fn tokens_sent(address: Str) -> List<Text> {
   })
 }
 
+fn new_token(address: Str) -> Text {
+  count_before = tokens_sent(address).size
+  reset(address)
+  tokens_sent(address).get(count_before) else panic("no token was sent")
+}
+
+fn confirm(address: Str, token: Str, password: Str = "a new password") -> Text {
+  send("front end", "CONFIRM {address} {token} {password}")
+}
+
+fn log_in(address: Str, password: Str) -> Text { send("front end", "LOGIN {address} {password}") }
+
+// Cuts the power and starts again, with new connections.
+fn restart() {
+  power_loss()
+  start([])
+  scenarios.close("front end")
+}
+
 // ## Accounts and the protocol
 
 test "staff add an account once, however it's spelled, and it's kept" {
@@ -134,9 +153,7 @@ test "an account gets three tokens in an hour, whatever the spelling, and despit
     for address in [ann, "Ann@example.com", "ann@EXAMPLE.com", "ANN@example.com"] { reset(address) }
     expect tokens_sent(ann).size == 3
 
-    power_loss()
-    start([])
-    scenarios.close("front end")
+    restart()
     wait(59m, jumps: 10)
     for address in [ann, ann, ann, bo] { reset(address) }
     expect tokens_sent(ann).size == 3 and tokens_sent(bo).size == 1
@@ -188,5 +205,139 @@ test "the server won't start with its mail going to the log" {
     since = checkpoint()
     start(["SMTP=log"])
     expect since.exit_codes() == [2] and since.was_logged("would put tokens in the log")
+  })
+}
+
+// ## Setting a password
+
+test "a reset replaces the password, and until then the old one works" {
+  with_accounts(() => {
+    expect confirm(ann, new_token(ann), "the first password") == "OK"
+    token = new_token(ann)
+    expect log_in(ann, "the first password") == "OK"
+
+    expect confirm("ANN@example.com", token, " zweites Paßwort ") == "OK"
+    expect log_in(ann, "the first password") == "ERR bad_login"
+    expect log_in(ann, "zweites Paßwort") == "ERR bad_login"
+    expect log_in(ann, " zweites Paßwort ") == "OK"
+    expect log_in(bo, " zweites Paßwort ") == "ERR bad_login"
+  })
+}
+
+test "a token works once, and only for its own account" {
+  with_accounts(() => {
+    (token, _) = (new_token(ann), new_token(bo))
+    for address in [bo, nobody] { expect confirm(address, token) == "ERR bad_token" }
+    restart()
+    expect confirm(ann, token) == "OK"
+    restart()
+    expect confirm(ann, token, "another password") == "ERR bad_token"
+    expect log_in(ann, "a new password") == "OK"
+  })
+}
+
+test "a token lasts an hour" {
+  with_accounts(() => {
+    (anns, bos) = (new_token(ann), new_token(bo))
+    wait(59m, jumps: 10)
+    scenarios.close("front end")
+    expect confirm(ann, anns) == "OK"
+    wait(1m)
+    expect confirm(bo, bos) == "ERR bad_token"
+  })
+}
+
+test "a new token voids the old one" {
+  with_accounts(() => {
+    (first, second) = (new_token(ann), new_token(ann))
+    expect confirm(ann, first) == "ERR bad_token"
+    expect confirm(ann, second) == "OK"
+    expect confirm(ann, first) == "ERR bad_token"
+  })
+}
+
+test "a stranger can't spoil the last token by more requests or by guesses" {
+  with_accounts(() => {
+    for _ in 0..2 { reset(ann) }
+    token = new_token(ann)
+    reset(ann)
+    expect confirm(ann, "0".repeat(32)) == "ERR bad_token"
+    expect confirm(ann, token) == "OK"
+  })
+}
+
+test "a token isn't voided by a mail that can't be sent" {
+  with_accounts(() => {
+    token = new_token(ann)
+    set_peer("relay", :down)
+    reset(ann)
+    expect confirm(ann, token) == "OK"
+  })
+}
+
+test "a weak password is refused, and the token can be tried again" {
+  with_accounts(() => {
+    token = new_token(ann)
+    for password in ["", "short", "iloveyou"] {
+      expect confirm(ann, token, password) == "ERR bad_password"
+    }
+
+    expect confirm(ann, token) == "OK"
+  })
+}
+
+test "adding an account again doesn't clear its password or its limit" {
+  with_accounts(() => {
+    for _ in 0..2 { reset(ann) }
+    expect confirm(ann, new_token(ann)) == "OK"
+    expect add(ann) == "OK"
+    restart()
+    reset(ann)
+    expect log_in(ann, "a new password") == "OK" and tokens_sent(ann).size == 3
+  })
+}
+
+test "wrong tokens and passwords get the same replies for any address" {
+  with_accounts(() => {
+    expect confirm(ann, new_token(ann)) == "OK" and log_in(ann, "a new password") == "OK"
+    reset(ann)
+    address = each(ann, bo, nobody)
+    expect confirm(address, "guess", "short") == "ERR bad_token"
+    replies = List.filled_by(6, i => log_in(address, "guess {i}"))
+    expect replies == List.filled(5, Text("ERR bad_login")) + ["ERR unavailable"]
+  })
+}
+
+test "when clients use one token at once, only one sets the password" {
+  with_accounts(() => {
+    token = new_token(ann)
+    replies = simulate(only: [], () => {
+      tasks.map_index(3, i => send("client-{i}", "CONFIRM {ann} {token} password of {i}"))
+    })
+
+    expect replies.sorted() == ["ERR bad_token", "ERR bad_token", "OK"]
+    for i, reply in replies {
+      expect (log_in(ann, "password of {i}") == "OK") == (reply == "OK")
+    }
+  })
+}
+
+test "a token goes only to its owner's mail, and neither it nor a password is logged or saved" {
+  with_accounts(() => {
+    since = checkpoint()
+    token = new_token(ann)
+    for line in ["RESET {token}", "CONFIRM {token} {ann} x", "LOGIN {ann} {token}", "{token}"] {
+      reply = send("confused", line)
+      expect reply.starts_with("ERR ") and not reply.contains(token)
+    }
+
+    set_disk_fault(:full)
+    expect confirm(ann, token) == "ERR unavailable"
+    set_disk_fault(:ok)
+    expect confirm(ann, token) == "OK"
+
+    expect since.places_reached(token) == [:mail(ann)] and not since.output().contains(token)
+    expect since.places_reached("a new password").is_empty()
+    for text in [token, "a new password"] { expect scenarios.count_writes_containing(text) == 0 }
   })
 }

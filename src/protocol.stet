@@ -1,18 +1,26 @@
 // The requests and replies, each of which is one line. README.md describes them.
 import ./address { Address }
+import ./tokens { Token }
 
 pub const max_line_size = 4_096
 
-pub type Request = add(address: Address, staff_key: Text) | reset(address: Address)
+pub type Request =
+  | add(address: Address, staff_key: Text)
+  | reset(address: Address)
+  | confirm(address: Address, token: Token, password: Text)
+  | login(address: Address, password: Text)
 
 // A reply is one of these fixed lines, so it can't repeat anything that's secret.
-pub table Reply | line: Str         | ends_connection: Bool {
-  ok            | "OK"              | false
-  malformed     | "ERR malformed"   | false
-  unavailable   | "ERR unavailable" | false
-  denied        | "ERR denied"      | true
+pub table Reply | line: Str          | ends_connection: Bool {
+  ok            | "OK"               | false
+  bad_token     | "ERR bad_token"    | false
+  bad_password  | "ERR bad_password" | false
+  bad_login     | "ERR bad_login"    | false
+  malformed     | "ERR malformed"    | false
+  unavailable   | "ERR unavailable"  | false
+  denied        | "ERR denied"       | true
   // The client may be speaking another protocol, so its later lines mustn't run as commands.
-  unknown       | "ERR unknown"     | true
+  unknown       | "ERR unknown"      | true
 }
 
 pub fn parse(line: [u8]) -> Request fails Reply {
@@ -24,6 +32,15 @@ pub fn parse(line: [u8]) -> Request fails Reply {
       :add(parse_address(address), parse_text(staff_key))
     }
     "RESET" => :reset(parse_address(arguments))
+    "CONFIRM" => {
+      (address, after_address) = split_word(arguments)
+      (token, password) = split_word(after_address)
+      :confirm(parse_address(address), tokens.seal(parse_text(token)), parse_text(password))
+    }
+    "LOGIN" => {
+      (address, password) = split_word(arguments)
+      :login(parse_address(address), parse_text(password))
+    }
     else => fail Reply.unknown
   }
 }

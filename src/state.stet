@@ -33,3 +33,25 @@ pub fn State.issue(edit self, address: Address, digest: Digest, now: Moment) -> 
   @accounts.put(address, account)
   true
 }
+
+pub fn State.accepts(self, address: Address, digest: Digest, now: Moment) -> Bool {
+  @accounts.get(address) is some(account) and account.accepts(digest, now)
+}
+
+// Returns false if there's no such account, or it doesn't accept the token.
+pub fn State.redeem(
+  edit self,
+  address: Address,
+  digest: Digest,
+  now: Moment,
+  take password_hash: Text,
+) -> Bool {
+  var account = @accounts.get(address) else return false
+  if not account.redeem(digest, now, password_hash) { return false }
+  @accounts.put(address, account)
+  true
+}
+
+pub fn State.password_hash(self, address: Address) -> Text? {
+  (try @accounts.get(address)).password_hash
+}

@@ -1,5 +1,7 @@
 // Handles one connection: it reads each request, and sends its reply.
 import net
+import tasks
+import server/account
 import server/config
 import server/listener
 import ./commands
@@ -9,6 +11,7 @@ pub const options: listener.Options = listener.Options {
   idle_timeout: 5m,
   request_read_timeout: 30s,
   shutdown_timeout: 10s,
+  limits: tasks.Limits { cpu: :per_slice(10s), memory: (1 << 20) + account.hash_memory_bytes },
 }
 
 pub fn handle_connection(edit connection: listener.Connection, staff_keys: config.Tokens) {
