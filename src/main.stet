@@ -9,6 +9,7 @@ import server/account
 import server/config
 import server/listener
 import server/saved_state
+import ./order { Order }
 import ./resets
 import ./state { database }
 import ./talk
@@ -27,6 +28,7 @@ fn main() {
   account.reserve_hash_memory()
   var recent_logins = account.MemoryLoginCache.new()
   with saved_state.Store = database.open(),
+      Order = order.new(),
       Throttle = throttle.new(),
       account.LoginCache = edit recent_logins {
     database.upkeep().run(() => {

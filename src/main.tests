@@ -1,4 +1,5 @@
 // These tests run the real main on a simulated network, disk and clock.
+import net
 import tasks
 import server/scenarios {
   checkpoint, kill, move_clock, power_loss, send_sigterm, set_disk_fault, set_peer, start,
@@ -339,5 +340,98 @@ test "a token goes only to its owner's mail, and neither it nor a password is lo
     expect since.places_reached(token) == [:mail(ann)] and not since.output().contains(token)
     expect since.places_reached("a new password").is_empty()
     for text in [token, "a new password"] { expect scenarios.count_writes_containing(text) == 0 }
+  })
+}
+
+// ## Order and timing
+
+// `write_bytes` lingers after a reply, so a test of exact timing needs a plain socket.
+fn connect() -> net.Conn { net.connect("127.0.0.1", scenarios.port) }
+
+fn next_reply(socket: net.Conn) -> Text { (socket.next() else []).utf8_lossy() }
+
+test "a connection's replies are in order, whether its requests are slow or quick" {
+  with_accounts(() => {
+    token = new_token(ann)
+    set_disk_fault(:slow(300ms))
+    requests =
+      "CONFIRM {ann} {token} a new password\nRESET\nRESET {nobody}\nCONFIRM {ann} {token} x\nBYE\n"
+    replies = scenarios.write_bytes_until("client", requests, 10s, reply => reply.is_closed())
+    expect replies.bytes() == "OK\nERR malformed\nOK\nERR bad_token\nERR unknown\n"
+  })
+}
+
+test "a quick reply doesn't overtake slow ones on other connections" {
+  with_accounts(() => {
+    set_disk_fault(:slow(300ms))
+    simulate(only: [], () => {
+      sockets = ["RESET {ann}", "RESET {nobody}", "RESET"].map(request => {
+        socket = connect()
+        socket.add("{request}\n".bytes)
+        wait(50ms)
+        socket
+      })
+
+      expect next_reply(sockets[2]) == "ERR malformed\n"
+      _ = tasks.sleep(2ms)  // The simulated network delays each packet by up to this long.
+      for socket in sockets[..2] {
+        expect Net.peek(socket) is :has_input and next_reply(socket) == "OK\n"
+      }
+    })
+  })
+}
+
+// A write to this disk takes 20 ms, and the simulator makes any exchange up to 2 ms late.
+test "neither a reset request nor the ones after it take longer if the account exists" {
+  with_accounts(() => {
+    for _ in 0..3 { reset(bo) }
+    set_disk_fault(:slow(20ms))
+    socket = connect()
+    for address in [each(ann, bo, nobody), nobody, nobody] {
+      began = Clock.monotonic()
+      socket.add("RESET {address}\n".bytes)
+      expect next_reply(socket) == "OK\n"
+      expect 100ms <= Clock.monotonic() - began <= 102ms
+    }
+  })
+}
+
+test "guessers who are made to wait hold up other replies for only two seconds" {
+  with_accounts(() => {
+    began = checkpoint().at
+    (guesses, (other, other_time)) = tasks.all(
+      () => tasks.map_index(260, i => send("guesser-{i}", "LOGIN user{i}@example.com guess")),
+      () => {
+        wait(500ms)
+        (send("other", "RESET {ann}"), checkpoint().at)
+      },
+    )
+    expect Set.of(guesses) == Set.of([Text("ERR bad_login"), "ERR unavailable"])
+    expect other == "OK" and other_time - began <= 2_500
+  })
+}
+
+test "a client that leaves or stops partway through a line holds up nobody" {
+  with_accounts(() => {
+    _ = write_bytes("gone", "RESET {ann}\n", 10ms)
+    scenarios.close("gone")
+    _ = write_bytes("silent", "RESET an", 10ms)
+    expect write_bytes("other", "RESET {bo}\n", 200ms).bytes() == "OK\n"
+  })
+}
+
+test "a shutdown answers a request that has begun" {
+  with_accounts(() => {
+    set_disk_fault(:slow(1s))
+    since = checkpoint()
+    (reply, _) = tasks.all(
+      () => send("front end", "RESET {ann}"),
+      () => {
+        wait(100ms)
+        send_sigterm()
+      },
+    )
+
+    expect reply == "OK" and since.exit_codes() == [0]
   })
 }

@@ -5,11 +5,21 @@ import server/account
 import server/config
 import server/listener
 import ./commands
+import ./order
 import ./protocol { Reply }
+
+// Mailing a token writes to the disk, which can slow the next request a little. Every reply is held
+// for this long, so that its timing doesn't show that.
+const min_reply_time = 100ms
+
+// All later replies wait for a slow request, so it may queue for only this long, as for a password
+// hash. A write to the disk that has begun isn't cut short.
+const max_wait = 2s
 
 pub const options: listener.Options = listener.Options {
   idle_timeout: 5m,
   request_read_timeout: 30s,
+  drain_timeout: max_wait + 1s,
   shutdown_timeout: 10s,
   limits: tasks.Limits { cpu: :per_slice(10s), memory: (1 << 20) + account.hash_memory_bytes },
 }
@@ -18,10 +28,26 @@ pub fn handle_connection(edit connection: listener.Connection, staff_keys: confi
   loop {
     connection.mark_idle()  // A shutdown doesn't wait for a connection that is between requests.
     line = connection.read_line(protocol.max_line_size)
-    reply = respond(line, connection.socket, staff_keys)
-    connection.send("{reply.line}\n")
+    place = order.join()
+    due = Clock.monotonic() + min_reply_time
+    reply = tasks.limit_waits(max_wait, () => respond(line, connection.socket, staff_keys))
+    if tasks.sleep(due - Clock.monotonic()) is not :woke { fail listener.EndReason.aborted }
+    send_in_turn(edit connection, place, reply)
     if reply.ends_connection { return }
   }
+}
+
+// `connection.send` may let other tasks run before it writes, and waits for a client that isn't
+// reading. So the reply is written without waiting while this request has the turn, and only what
+// didn't fit is sent after the turn has been passed on.
+fn send_in_turn(edit connection: listener.Connection, take place: order.Place, reply: Reply) {
+  text = "{reply.line}\n"
+  if not place.wait_for_turn() { fail listener.EndReason.aborted }
+  :sent(size) = Net.write_some(connection.socket, text) else fail listener.EndReason.aborted
+  _ = take place
+
+  connection.send(text.bytes[size..])
+  connection.flush()
 }
 
 fn respond(line: [u8], client: net.Conn, staff_keys: config.Tokens) -> Reply {
