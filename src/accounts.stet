@@ -56,3 +56,9 @@ pub fn Account.redeem(edit self, digest: Digest, now: Moment, take password_hash
   @password_hash = password_hash
   true
 }
+
+pub fn Account.token_expiry(self) -> Moment? {
+  @token.map(token => token.issued_at + token_lifetime)
+}
+
+pub fn Account.forget_token(edit self) { @token = none }

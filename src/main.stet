@@ -39,7 +39,9 @@ fn main() {
         port => Console.line("listening on {address.line_with_port(port)}"),
         connection => talk.handle_connection(edit connection, staff_keys),
         talk.send_goodbye,
-        background: () => resets.run_queues(mailer),
+        background: () => {
+          _ = tasks.all(() => resets.run_queues(mailer), state.forget_expired_tokens)
+        },
       )
       if not has_listened { tasks.quit(1) }
     })

@@ -248,6 +248,16 @@ test "a token lasts an hour" {
   })
 }
 
+test "an expired token stays expired when the clock is set back" {
+  with_accounts(() => {
+    token = new_token(ann)
+    move_clock(61m)
+    wait(5s)
+    move_clock(-30m)
+    expect confirm(ann, token) == "ERR bad_token"
+  })
+}
+
 test "a new token voids the old one" {
   with_accounts(() => {
     (first, second) = (new_token(ann), new_token(ann))

@@ -1,11 +1,22 @@
 // The stored data, and the rules that every change to it has to follow.
+import server/jobs
 import server/saved_state
 import server/store
 import ./accounts { Account }
 import ./address { Address }
 import ./tokens { Digest }
 
-pub type State { accounts: store.Table<Address, Account> = store.Table() }
+pub data AccountIndexes { token_expiry: store.Due }
+
+pub AccountIndexes is store.Indexes<Address, Account> {
+  fn add_keys(edit self, _address: Address, account: Account) {
+    @token_expiry.add(account.token_expiry())
+  }
+}
+
+pub type State {
+  accounts: store.Table<Address, Account, store.InMemory, AccountIndexes> = store.Table(),
+}
 
 pub State is store.Tables
 
@@ -54,4 +65,14 @@ pub fn State.redeem(
 
 pub fn State.password_hash(self, address: Address) -> Text? {
   (try @accounts.get(address)).password_hash
+}
+
+// Runs until the server stops. An expired token is refused anyway, but once it's forgotten, setting
+// the clock back can't revive it.
+pub fn forget_expired_tokens() {
+  jobs.when_due(database, state => state.accounts.times(it => it.token_expiry), forget_token)
+}
+
+fn forget_token(edit state: State, edit _tx: saved_state.Tx, address: Address) {
+  _ = state.accounts.update(address, account => account.forget_token())
 }
