@@ -445,3 +445,38 @@ test "a shutdown answers a request that has begun" {
     expect reply == "OK" and since.exit_codes() == [0]
   })
 }
+
+// ## Crashes and outages
+
+// Each of these runs many times, with a different fault inside `simulate`: a crash, a power loss, a
+// bad disk or trouble with the relay.
+
+test "whatever fails, an accepted request gets a token that works, and the limit holds" {
+  with_accounts(() => {
+    reply = simulate(() => {
+      answer = send("first", "RESET {ann}")
+      wait(1s)
+      answer
+    })
+
+    wait(20m, jumps: 10)
+    if reply == "OK" {
+      expect tokens_sent(ann).last() is some(token) and confirm(ann, token) == "OK"
+    }
+
+    for _ in 0..3 { reset(ann) }
+    expect tokens_sent(ann).size <= 3
+  })
+}
+
+test "whatever fails, a token is spent exactly when its password is set" {
+  with_accounts(() => {
+    token = new_token(ann)
+    reply = simulate(() => send("first", "CONFIRM {ann} {token} the first password"))
+
+    scenarios.close("front end")
+    was_set = log_in(ann, "the first password") == "OK"
+    expect was_set or reply != "OK"
+    expect confirm(ann, token) == if was_set { "ERR bad_token" } else { "OK" }
+  })
+}
