@@ -17,7 +17,7 @@ pub type Account {
   pub readonly issue_times: List<Moment> = [],
 }
 
-pub Account is store.Row
+pub Account is store.Row, Equal
 
 pub fn Account.new() -> Account { Account {} }
 
@@ -35,6 +35,10 @@ pub fn Account.is_throttled(self, now: Moment) -> Bool {
 
 // Makes this the account's only token, or returns false if the account is throttled.
 pub fn Account.issue(edit self, digest: Digest, now: Moment) -> Bool {
+  claim result == not (old self).is_throttled(now)
+  claim if result { @token == IssuedToken { digest, issued_at: now } } else { self == old self }
+  claim @password_hash == old @password_hash
+
   if @is_throttled(now) { return false }
   @issue_times = @recent_issue_times(now) + [now]
   @token = IssuedToken { digest, issued_at: now }
@@ -45,12 +49,21 @@ pub fn Account.issue(edit self, digest: Digest, now: Moment) -> Bool {
 
 // A token from the future is refused, so that setting the clock far back doesn't prolong it.
 pub fn Account.accepts(self, digest: Digest, now: Moment) -> Bool {
+  claim result
+    == (@token is some(held)
+      and held.digest == digest
+      and is_within_hour(now, from: held.issued_at))
+
   token = @token else return false
   token.digest == digest and 0s <= now - token.issued_at < token_lifetime
 }
 
 // Spends the token on a new password, or returns false if the account doesn't accept it.
 pub fn Account.redeem(edit self, digest: Digest, now: Moment, take password_hash: Text) -> Bool {
+  claim result == (old self).accepts(digest, now)
+  claim if result { @token is none and @password_hash == password_hash } else { self == old self }
+  claim @issue_times == old @issue_times
+
   if not @accepts(digest, now) { return false }
   @token = none
   @password_hash = password_hash
@@ -61,4 +74,59 @@ pub fn Account.token_expiry(self) -> Moment? {
   @token.map(token => token.issued_at + token_lifetime)
 }
 
-pub fn Account.forget_token(edit self) { @token = none }
+pub fn Account.forget_token(edit self) {
+  claim self == Account { ..old self, token: none }
+
+  @token = none
+}
+
+// ## Rules about several calls
+//
+// Nothing calls these functions, which are here to be proved. They spell out the limits, and don't
+// use the constants above.
+
+spec fn is_within_hour(time: Moment, from: Moment) -> Bool {
+  from.micros() <= time.micros() < from.micros() + 1h.micros()
+}
+
+// No account gets more than three tokens in any hour, whatever its state was, and whatever order
+// the times come in.
+pub fn keeps_limit(edit account: Account, start: Moment, requests: [(Digest, Moment)]) -> Bool {
+  proved require every request in requests { is_within_hour(request.1, from: start) }
+  claim result
+
+  var issued = 0
+  for (digest, time) in requests {
+    invariant issued <= 3
+    invariant issued <= account.issue_times.count(saved => is_within_hour(saved, from: start))
+
+    if account.issue(digest, time) { issued += 1 }
+  }
+
+  issued <= 3
+}
+
+// Once a token has been spent, no token works at any time, until another is issued.
+pub fn works_once(edit account: Account, spent: (Digest, Moment), next: (Digest, Moment)) -> Bool {
+  claim result
+
+  not account.redeem(spent.0, spent.1, "first") or not account.redeem(next.0, next.1, "second")
+}
+
+// A new token works at once, and no other ever works beside it.
+pub fn voids_others(edit account: Account, new: (Digest, Moment), other: (Digest, Moment)) -> Bool {
+  claim result
+
+  if not account.issue(new.0, new.1) { return true }
+  account.accepts(new.0, new.1) and (other.0 == new.0 or not account.accepts(other.0, other.1))
+}
+
+// A stranger's requests can't shut the owner out. For as long as more tokens are refused, the last
+// one still works, unless the clock has been set back.
+pub fn owner_keeps_a_token(edit account: Account, last: (Digest, Moment), now: Moment) -> Bool {
+  proved require last.1 <= now and every time in account.issue_times { time <= last.1 }
+  claim result
+
+  if not account.issue(last.0, last.1) { return true }
+  not account.is_throttled(now) or account.accepts(last.0, now)
+}

@@ -25,7 +25,47 @@ pub const database = saved_state.Database<State>.new()
 pub State is saved_state.Stored {
   keeps_jobs = true
 
-  fn rules(_before: State, _after: State, edit _tx: saved_state.Tx) {}
+  // This runs after every change, and nothing is saved if a rule is broken.
+  fn rules(before: State, after: State, edit tx: saved_state.Tx) {
+    now: Moment = tx.now
+    passwords_need_tokens = after.accounts.all_changes(before.accounts, (_, was, account) => {
+      account?.password_hash == was?.password_hash or was_token_spent(was, account, now)
+    })
+
+    kept_passwords = tx.keeps_rule(
+      "a password changes only when its account's token is spent",
+      passwords_need_tokens,
+    )
+    proved require kept_passwords
+
+    tokens_are_counted = after.accounts.all_changes(before.accounts, (_, was, account) => {
+      keeps_token_count(was, account, now)
+    })
+
+    kept_count =
+      tx.keeps_rule("every token is counted against its account's limit", tokens_are_counted)
+    proved require kept_count
+  }
+}
+
+fn was_token_spent(was: Account?, account: Account?, now: Moment) -> Bool {
+  was is some(before)
+    and before.token is some(token)
+    and before.accepts(token.digest, now)
+    and account is some(after)
+    and after.token is none
+}
+
+// An account is never removed, and only `Account.issue` gives it a token or changes its count.
+fn keeps_token_count(was: Account?, account: Account?, now: Moment) -> Bool {
+  after = account else return was is none
+  var before = was else Account()
+  if after.issue_times == before.issue_times
+      and (after.token is none or after.token == before.token) {
+    return true
+  }
+
+  after.token is some(token) and before.issue(token.digest, now) and before == after
 }
 
 // Leaves an account that already has this address as it is.
@@ -39,6 +79,10 @@ pub fn State.can_issue(self, address: Address, now: Moment) -> Bool {
 
 // Returns false if there's no such account, or it's throttled.
 pub fn State.issue(edit self, address: Address, digest: Digest, now: Moment) -> Bool {
+  claim result == (old self).can_issue(address, now)
+  claim if result { @accepts(address, digest, now) }
+  claim @accounts.differs_only_at(old @accounts, address)
+
   var account = @accounts.get(address) else return false
   if not account.issue(digest, now) { return false }
   @accounts.put(address, account)
@@ -57,6 +101,11 @@ pub fn State.redeem(
   now: Moment,
   take password_hash: Text,
 ) -> Bool {
+  // Only this account's own token will do, and no other account is touched.
+  claim result == (old @accounts.row(address) is some(was) and was.accepts(digest, now))
+  claim if result { @password_hash(address) == password_hash }
+  claim @accounts.differs_only_at(old @accounts, address)
+
   var account = @accounts.get(address) else return false
   if not account.redeem(digest, now, password_hash) { return false }
   @accounts.put(address, account)
