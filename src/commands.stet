@@ -6,6 +6,7 @@ import server/auth_throttle
 import server/config
 import server/credentials
 import server/rules
+import server/saved_state
 import ./address { Address }
 import ./protocol { Reply, Request }
 import ./resets
@@ -13,6 +14,10 @@ import ./state { database }
 import ./tokens { Token }
 
 pub fn run(request: Request, client: net.Conn, staff_keys: config.Tokens) -> Reply {
+  // A reset request that's saved gets OK, and no account is looked up to answer it.
+  claim if request is :reset(_) and succeeds { result is :ok }
+  claim if request is :reset(_) { saved_state.Database.state never called }
+
   match request {
     :add(address, staff_key) => add_account(address, staff_key, client, staff_keys)
     :reset(address) => {

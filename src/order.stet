@@ -9,19 +9,49 @@ pub shared port Order = Line { join, is_first, leave }
 
 // Each request that's yet to be answered has a ticket here.
 pub type Line { waiting: SortedMap<Int, ()> = SortedMap.new(), next_ticket: Int = 0 }
+  claim @waiting.is_valid()
+  claim every ticket: Int {
+    if @waiting.has(ticket) { ticket < @next_ticket }
+  }
 
 pub fn new() -> Line { Line {} }
 
 fn Line.join(edit self) -> Int {
+  // A request joins behind all the others, which keep their places.
+  claim every other: Int {
+    if (old @waiting).has(other) { other < result }
+  }
+
+  claim every other: Int {
+    @waiting.has(other) == ((old @waiting).has(other) or other == result)
+  }
+
   ticket = @next_ticket
   @next_ticket += 1
   _ = @waiting.put(ticket, ())
   ticket
 }
 
-fn Line.is_first(self, ticket: Int) -> Bool { @waiting.first()?.key == ticket }
+fn Line.is_first(self, ticket: Int) -> Bool {
+  claim if result {
+    every other: Int {
+      if @waiting.has(other) { ticket <= other }
+    }
+  }
+
+  claim if @waiting.has(ticket) and not result {
+    any other: Int { @waiting.has(other) and other < ticket }
+  }
+
+  prove if @waiting.first() is some(first) { @waiting.has(first.key) }
+  @waiting.first()?.key == ticket
+}
 
 fn Line.leave(edit self, ticket: Int) {
+  claim every other: Int {
+    @waiting.has(other) == ((old @waiting).has(other) and other != ticket)
+  }
+
   _ = @waiting.remove(ticket)
   if @waiting.first()?.key is some(first) { turn_came.derive(first).wake_all() }
 }
@@ -33,6 +63,8 @@ pub fn join() -> Place { Place { ticket: Order.join() } }
 
 // Waits until no earlier request is left. Returns false if the task is canceled first.
 pub fn Place.wait_for_turn(self) -> Bool {
+  claim if result { Order.is_first(@ticket) returned true }
+
   turn_came.derive(@ticket).wait_until(forever, () => Order.is_first(@ticket))
 }
 

@@ -19,7 +19,6 @@ const max_wait = 2s
 pub const options: listener.Options = listener.Options {
   idle_timeout: 5m,
   request_read_timeout: 30s,
-  drain_timeout: max_wait + 1s,
   shutdown_timeout: 10s,
   limits: tasks.Limits { cpu: :per_slice(10s), memory: (1 << 20) + account.hash_memory_bytes },
 }
@@ -41,6 +40,9 @@ pub fn handle_connection(edit connection: listener.Connection, staff_keys: confi
 // reading. So the reply is written without waiting while this request has the turn, and only what
 // didn't fit is sent after the turn has been passed on.
 fn send_in_turn(edit connection: listener.Connection, take place: order.Place, reply: Reply) {
+  claim before Net.write_some(_, _) { order.Place.wait_for_turn returned true }
+  claim before listener.Connection.send(_, _) { order.Place.wait_for_turn returned true }
+
   text = "{reply.line}\n"
   if not place.wait_for_turn() { fail listener.EndReason.aborted }
   :sent(size) = Net.write_some(connection.socket, text) else fail listener.EndReason.aborted
