@@ -6,3 +6,6 @@ limits src/main.stet
   may read $BACKUP_SENT
   may edit $DATA, data
   may connect to $SMTP
+  // Tokens leave only by mail, from the one module that can read them.
+  only src/tokens may use server/mail
+  nobody may use saved_state.Tx.skip_proof
