@@ -14,7 +14,7 @@ import ./state { database }
 import ./tokens { Token }
 
 pub fn run(request: Request, client: net.Conn, staff_keys: config.Tokens) -> Reply {
-  // A reset request that's saved gets OK, and no account is looked up to answer it.
+  // A reset request that's saved gets OK, and its reply takes no snapshot of the accounts.
   claim if request is :reset(_) and succeeds { result is :ok }
   claim if request is :reset(_) { saved_state.Database.state never called }
 

@@ -123,6 +123,15 @@ test "an account that can't be saved is refused" {
   })
 }
 
+test "no more than ten failed requests a minute are logged" {
+  with_server(() => {
+    since = checkpoint()
+    set_disk_fault(:full)
+    for _ in 0..15 { expect add(ann) == "ERR unavailable" }
+    expect since.log_lines().count(line => line.contains("can't carry out a request")) == 10
+  })
+}
+
 // ## Requesting a reset
 
 test "known, throttled and unknown addresses get the same bytes, and only the first gets mail" {
@@ -427,6 +436,22 @@ test "a client that leaves or stops partway through a line holds up nobody" {
     scenarios.close("gone")
     _ = write_bytes("silent", "RESET an", 10ms)
     expect write_bytes("other", "RESET {bo}\n", 200ms).bytes() == "OK\n"
+  })
+}
+
+test "a client that doesn't read its replies holds up nobody, and is cut off" {
+  set_time_limit(120s)
+  with_accounts(() => {
+    (deaf, other) = (connect(), connect())
+    deaf.add("RESET\n".repeat(6_000).bytes)
+    for _ in 0..60 {
+      _ = tasks.sleep(10s)
+      began = Clock.monotonic()
+      other.add("RESET {nobody}\n".bytes)
+      expect next_reply(other) == "OK\n" and Clock.monotonic() - began < 200ms
+    }
+
+    expect Net.peek(deaf) is :broken
   })
 }
 

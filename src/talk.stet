@@ -4,6 +4,7 @@ import tasks
 import server/account
 import server/config
 import server/listener
+import server/rate
 import ./commands
 import ./order
 import ./protocol { Reply }
@@ -15,6 +16,9 @@ const min_reply_time = 100ms
 // All later replies wait for a slow request, so it may queue for only this long, as for a password
 // hash. A write to the disk that has begun isn't cut short.
 const max_wait = 2s
+
+// A flood of requests that fail mustn't fill the log.
+const failure_logs = rate.Rate { name: "failure logs", n: 10, per: 1m }
 
 pub const options: listener.Options = listener.Options {
   idle_timeout: 5m,
@@ -55,7 +59,7 @@ fn send_in_turn(edit connection: listener.Connection, take place: order.Place, r
 fn respond(line: [u8], client: net.Conn, staff_keys: config.Tokens) -> Reply {
   request = protocol.parse(line) catch refusal { return refusal }
   commands.run(request, client, staff_keys) catch e {
-    Log.line("can't carry out a request: {e}")
+    if rate.spend(failure_logs, "all", 1) { Log.line("can't carry out a request: {e}") }
     :unavailable
   }
 }
