@@ -1,0 +1,33 @@
+// These tests break each rule in `State.rules` on purpose, which the commands never do.
+
+const noon = Moment.from_seconds(1_800_000_000)
+const ann = Address("ann@example.com")
+const bo = Address("bo@example.com")
+const digest: Digest = [7; 32]
+
+// Returns whether the rules allow this edit, in a State where Ann has had three tokens and Bo none.
+fn is_allowed(make_edit: fn(edit State)) -> Bool {
+  var before = State {}
+  for address in [ann, bo] { before.add_account(address) }
+  for _ in 0..3 { expect before.issue(ann, digest, noon) }
+
+  var after = copy before, tx = saved_state.fake_tx("", noon)
+  make_edit(edit after)
+  saved_state.run_rules(before, after, edit tx)
+  tx.broken_rule is none
+}
+
+test "a password can't be set without the account's own token" {
+  expect is_allowed(state => { _ = state.redeem(ann, digest, noon, "hash") })
+  expect not is_allowed(state => {
+    _ = state.issue(bo, digest, noon)
+    _ = state.redeem(bo, digest, noon, "hash")
+  })
+}
+
+test "an account's count of tokens can't be cleared or got around" {
+  expect is_allowed(state => { _ = state.issue(bo, digest, noon) })
+  expect not is_allowed(state => state.accounts.put(ann, Account()))
+  expect not is_allowed(state => state.accounts.remove(ann))
+  expect not is_allowed(state => { _ = state.issue(ann, digest, noon + 1h) })
+}
