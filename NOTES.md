@@ -14,3 +14,17 @@
 5. Replies leave in the order that their requests arrived, however long each took.
 6. I'm never sent more than three tokens in an hour, even if the server restarts.
 7. My token never appears in a reply or a log.
+
+## Other rules
+- Commands and addresses can be in any case. An address has to be ASCII, and mail goes to its lower-case form.
+- A new password needs at least 8 characters, and can't be one of the most common. `ERR bad_password` is only sent for a good token, and doesn't spend it.
+- A wrong token doesn't void the right one, and nor does a throttled request.
+- At most three requests for an account are acted on in any hour, even if their mail can't be sent. A restart clears that count, but not the count of tokens.
+- A token is issued, and its hour starts, just as the relay is about to take its mail. Until then the old token works.
+- A mail that fails is tried again for an hour, with a new token each time. A try that fails after its token was issued counts as one of the three, so a crash can lead to a second mail.
+- If the clock is set back to before a token was issued, the token is refused until the clock catches up.
+- After five wrong passwords for an address, whether or not it has an account, its logins get `ERR unavailable` for a short while. All of a front end's users count as one client.
+- A request that has to queue for 2 seconds gets `ERR unavailable`. So a flood of wrong passwords delays all replies by about that long. A stalled disk can delay them for longer.
+- While 100,000 reset requests are waiting to be looked up, any other gets `ERR unavailable`.
+- The server closes a connection with no reply if a line is too long, if a line takes 30 seconds to arrive, if the client is idle for 5 minutes, or if its unread replies block it for a minute.
+- The server won't start with `SMTP=log`, which would put tokens in the log.
