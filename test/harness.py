@@ -1,0 +1,82 @@
+"""Starts the built server beside a double of its mail relay, for the scripts in test/ and slow/.
+PROGRAM has the server's path, and PORT and the next port are free.
+"""
+import asyncio
+import contextlib
+import os
+import re
+from pathlib import Path
+
+PORT = int(os.environ["PORT"])
+STAFF_KEY = "0f1e2d3c4b5a69788796a5b4c3d2e1f0"
+
+tokens = {}  # Each recipient's tokens, oldest first.
+
+
+async def relay(reader, writer):
+    """Plays the mail relay. It rejects mail to spam@, with a reply that quotes the token."""
+    writer.write(b"220 relay\r\n")
+    while line := (await reader.readline()).decode():
+        reply = "250 ok"
+        if line.startswith("RCPT"):
+            recipient = re.search("<(.*)>", line)[1]
+        elif line.startswith("DATA"):
+            writer.write(b"354 go on\r\n")
+            try:
+                mail = (await reader.readuntil(b"\r\n.\r\n")).decode()
+            except (asyncio.IncompleteReadError, ConnectionError):
+                break  # The server withdrew the mail.
+            token = re.search("Token: ([0-9a-f]{32})", mail)[1]
+            tokens.setdefault(recipient, []).append(token)
+            if recipient.startswith("spam@"):
+                reply = f"550 5.7.1 {token} looks like spam"
+        writer.write(f"{reply}\r\n".encode())
+    writer.close()
+
+
+async def connect():
+    """Returns a function that sends one request on a new connection, and returns its reply."""
+    reader, writer = await asyncio.open_connection("127.0.0.1", PORT)
+
+    async def send(request):
+        writer.write(f"{request}\n".encode())
+        return (await reader.readline()).decode().rstrip("\n")
+
+    return send
+
+
+async def wait_for_tokens(address, count):
+    while len(tokens.get(address, [])) < count:
+        await asyncio.sleep(0.05)
+    return tokens[address][count - 1]
+
+
+async def add_and_request_token(send, address):
+    assert await send(f"ADD {address} {STAFF_KEY}") == "OK"
+    assert await send(f"RESET {address}") == "OK"
+    return await wait_for_tokens(address, 1)
+
+
+@contextlib.asynccontextmanager
+async def running_server():
+    """Runs the server in the current folder, and leaves its output there in "log" and "printed"."""
+    await asyncio.start_server(relay, "127.0.0.1", PORT + 1)
+    settings = {
+        "STAFF_KEYS": f"sam:{STAFF_KEY}",
+        "SMTP": f"127.0.0.1:{PORT + 1}",
+        "MAIL_FROM": "accounts@example.com",
+    }
+    with open("log", "w") as log:
+        server = await asyncio.create_subprocess_exec(
+            os.environ["PROGRAM"], "--listen", f"127.0.0.1:{PORT}",
+            env=os.environ | settings, stdout=asyncio.subprocess.PIPE, stderr=log,
+        )
+    try:
+        assert (await server.stdout.readline()).startswith(b"listening on")
+        yield
+    finally:
+        server.terminate()
+        output, _ = await server.communicate()
+        Path("printed").write_bytes(output)
+        print(Path("log").read_text())
+    assert server.returncode == 0
