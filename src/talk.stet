@@ -34,10 +34,16 @@ pub fn handle_connection(edit connection: listener.Connection, staff_keys: confi
     place = order.join()
     due = Clock.monotonic() + min_reply_time
     reply = tasks.limit_waits(max_wait, () => respond(line, connection.socket, staff_keys))
-    if tasks.sleep(due - Clock.monotonic()) is not :woke { fail listener.EndReason.aborted }
+    hold_until(due)
     send_in_turn(edit connection, place, reply)
     if reply.ends_connection { return }
   }
+}
+
+// `tasks.sleep` won't do here. It lasts up to a millisecond longer unless other work wakes the
+// server, so replies would leave sooner while a token is being mailed.
+fn hold_until(due: MonotonicTime) {
+  if Timer.sleep(due - Clock.monotonic()) is not :woke { fail listener.EndReason.aborted }
 }
 
 // `connection.send` may let other tasks run before it writes, and waits for a client that isn't

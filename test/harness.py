@@ -14,6 +14,13 @@ tokens = {}  # Each recipient's tokens, oldest first.
 
 
 async def relay(reader, writer):
+    # The server may hang up at any point, and that's how it withdraws a mail.
+    with contextlib.suppress(asyncio.IncompleteReadError, ConnectionError):
+        await take_mails(reader, writer)
+    writer.close()
+
+
+async def take_mails(reader, writer):
     """Plays the mail relay. It rejects mail to spam@, with a reply that quotes the token."""
     writer.write(b"220 relay\r\n")
     while line := (await reader.readline()).decode():
@@ -22,16 +29,12 @@ async def relay(reader, writer):
             recipient = re.search("<(.*)>", line)[1]
         elif line.startswith("DATA"):
             writer.write(b"354 go on\r\n")
-            try:
-                mail = (await reader.readuntil(b"\r\n.\r\n")).decode()
-            except (asyncio.IncompleteReadError, ConnectionError):
-                break  # The server withdrew the mail.
+            mail = (await reader.readuntil(b"\r\n.\r\n")).decode()
             token = re.search("Token: ([0-9a-f]{32})", mail)[1]
             tokens.setdefault(recipient, []).append(token)
             if recipient.startswith("spam@"):
                 reply = f"550 5.7.1 {token} looks like spam"
         writer.write(f"{reply}\r\n".encode())
-    writer.close()
 
 
 async def connect():
