@@ -123,6 +123,17 @@ test "an account that can't be saved is refused" {
   })
 }
 
+test "staff can't tell from a failing disk that an address already has an account" {
+  with_accounts(() => {
+    address = each(ann, nobody)
+    set_disk_fault(each(:full, :error))
+    for _ in 0..3 {
+      expect add(address) == "ERR unavailable"
+      wait(5s)
+    }
+  })
+}
+
 test "no more than ten failed requests a minute are logged" {
   with_server(() => {
     since = checkpoint()
@@ -412,6 +423,17 @@ test "neither a reset request nor the ones after it take longer if the account e
       expect next_reply(socket) == "OK\n"
       expect 100ms <= Clock.monotonic() - began <= 102ms
     }
+  })
+}
+
+test "adding an account waits for a slow disk even if the account exists" {
+  with_accounts(() => {
+    set_disk_fault(:slow(300ms))
+    socket = connect()
+    began = Clock.monotonic()
+    socket.add("ADD {each(ann, nobody)} {staff_key}\n".bytes)
+    expect next_reply(socket) == "OK\n"
+    expect 300ms <= Clock.monotonic() - began <= 305ms
   })
 }
 

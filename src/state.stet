@@ -68,9 +68,13 @@ fn keeps_token_count(was: Account?, account: Account?, now: Moment) -> Bool {
   after.token is some(token) and before.issue(token.digest, now) and before == after
 }
 
-// Leaves an account that already has this address as it is.
+// An account that already has this address is saved again as it is. If nothing were written for it,
+// a full or slow disk would show that it exists.
 pub fn State.add_account(edit self, address: Address) {
-  if not @accounts.has(address) { @accounts.insert(address, Account()) }
+  claim @accounts.row(address) == some(old @accounts.row(address) else Account())
+  claim @accounts.differs_only_at(old @accounts, address)
+
+  @accounts.put(address, @accounts.get(address) else Account())
 }
 
 pub fn State.can_issue(self, address: Address, now: Moment) -> Bool {
