@@ -11,12 +11,24 @@ import ./address { Address }
 import ./protocol { Reply, Request }
 import ./resets
 import ./state { database }
+import ./throttle { Throttle }
 import ./tokens { Token }
 
 pub fn run(request: Request, client: net.Conn, staff_keys: config.Tokens) -> Reply {
-  // A reset request that's saved gets OK, and its reply takes no snapshot of the accounts.
-  claim if request is :reset(_) and succeeds { result is :ok }
-  claim if request is :reset(_) { saved_state.Database.state never called }
+  // A reset request gets OK unless the one change that queues it fails.
+  claim if request is :reset(address) {
+    saved_state.Database.change.calls.size <= 1
+      and saved_state.Database.state never called
+      and if succeeds {
+        result is :ok and resets.request(address) returned _
+      } else {
+        resets.request(address) failed _
+      }
+  }
+
+  // Only the commands below can reach the store, and none can see who has been throttled.
+  claim never uses saved_state.Store except [add_account, resets.request, confirm, log_in]
+  claim never uses Throttle
 
   match request {
     :add(address, staff_key) => add_account(address, staff_key, client, staff_keys)

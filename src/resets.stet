@@ -5,6 +5,7 @@ import error
 import tasks
 import server/jobs
 import server/rules
+import server/saved_state
 import ./address { Address }
 import ./state { database }
 import ./throttle { Throttle }
@@ -26,7 +27,14 @@ const mail_options = jobs.Options { max_concurrent_per_owner: 1, give_up: :after
 
 // Saves a request. Nothing here may depend on the accounts, since the caller can see it fail.
 pub fn request(address: Address) {
-  database.change(rules.no_caller(), (_, tx) => {
+  claim never uses saved_state.Store except [state.change_queues]
+  claim if succeeds { state.change_queues returned _ } else { state.change_queues failed _ }
+
+  state.change_queues(tx => {
+    // Only a full queue refuses a request.
+    claim fails == (Requests {}.count_for(old tx, everyone) >= max_waiting_requests)
+    claim if succeeds { jobs.Queue.add<Requests> called }
+
     if Requests {}.count_for(tx, everyone) >= max_waiting_requests {
       fail error.unavailable("too many reset requests are waiting")
     }

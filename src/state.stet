@@ -1,5 +1,8 @@
 // The stored data, and the rules that every change to it has to follow.
+import error
 import server/jobs
+import server/marks
+import server/rules
 import server/saved_state
 import server/store
 import ./accounts { Account }
@@ -66,6 +69,17 @@ fn keeps_token_count(was: Account?, account: Account?, now: Moment) -> Bool {
   }
 
   after.token is some(token) and before.issue(token.digest, now) and before == after
+}
+
+// Makes a change to the queues of jobs, without showing `change` the accounts.
+pub fn change_queues(change: pure fn(edit saved_state.Tx) fails error.Error allowing marks.InTx) {
+  claim if succeeds {
+    saved_state.Database.change returned _
+  } else {
+    saved_state.Database.change failed _
+  }
+
+  database.change(rules.no_caller(), (_, tx) => change(edit tx))
 }
 
 // An account that already has this address is saved again as it is. If nothing were written for it,
