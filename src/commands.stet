@@ -10,9 +10,9 @@ import server/saved_state
 import ./address { Address }
 import ./protocol { Reply, Request }
 import ./resets
-import ./state { database }
+import ./state { database, State }
 import ./throttle { Throttle }
-import ./tokens { Token }
+import ./tokens { Digest }
 
 pub fn run(request: Request, client: net.Conn, staff_keys: config.Tokens) -> Reply {
   // A reset request gets OK unless the one change that queues it fails.
@@ -26,6 +26,14 @@ pub fn run(request: Request, client: net.Conn, staff_keys: config.Tokens) -> Rep
       }
   }
 
+  claim if request is :confirm(address, token, password) {
+    if succeeds {
+      confirm(address, tokens.digest(token), password) returned result
+    } else {
+      confirm(address, tokens.digest(token), password) failed _
+    }
+  }
+
   // Only the commands below can reach the store, and none can see who has been throttled.
   claim never uses saved_state.Store except [add_account, resets.request, confirm, log_in]
   claim never uses Throttle
@@ -36,7 +44,7 @@ pub fn run(request: Request, client: net.Conn, staff_keys: config.Tokens) -> Rep
       resets.request(address)
       :ok
     }
-    :confirm(address, token, password) => confirm(address, token, password)
+    :confirm(address, token, password) => confirm(address, tokens.digest(token), password)
     :login(address, password) => log_in(address, password, client)
   }
 }
@@ -52,9 +60,32 @@ fn add_account(address: Address, key: Str, client: net.Conn, staff_keys: config.
   }
 }
 
-fn confirm(address: Address, token: Token, password: Str) -> Reply {
+fn confirm(address: Address, digest: Digest, password: Str) -> Reply {
+  // Anyone without this address's token gets the same reply, whatever the accounts hold.
+  claim State.accepts(address: address, digest: digest) returned true
+    or (succeeds and result is :bad_token)
+
+  // OK means that this address's own token was spent, and that the change was saved.
+  claim if succeeds {
+    (result is :ok) == (saved_state.Database<State>.change<Bool> returned true)
+  }
+
+  claim if succeeds and result is :ok {
+    State.redeem(address: address, digest: digest) returned true
+  }
+
+  // The password that's set is the one that was sent.
+  claim before State.redeem(_, owner, spent, _, hash) {
+    owner == address and spent == digest and account.check_and_hash(password) returned hash
+  }
+
+  // A token is only called bad if the account has refused it.
+  claim if succeeds and result is :bad_token {
+    State.accepts(address: address, digest: digest) returned false
+      or State.redeem(address: address, digest: digest) returned false
+  }
+
   // Hashing is slow, so only someone who has the token can make the server do it.
-  digest = tokens.digest(token)
   if not database.state().accepts(address, digest, Clock.now()) { return :bad_token }
   hash = account.check_and_hash(
     password,

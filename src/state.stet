@@ -108,6 +108,8 @@ pub fn State.issue(edit self, address: Address, digest: Digest, now: Moment) -> 
 }
 
 pub fn State.accepts(self, address: Address, digest: Digest, now: Moment) -> Bool {
+  claim result == (@accounts.row(address) is some(own) and own.accepts(digest, now))
+
   @accounts.get(address) is some(account) and account.accepts(digest, now)
 }
 
@@ -122,6 +124,11 @@ pub fn State.redeem(
   // Only this account's own token will do, and no other account is touched.
   claim result == (old @accounts.row(address) is some(was) and was.accepts(digest, now))
   claim if result { @password_hash(address) == password_hash }
+  claim if result {
+    @accounts.row(address) is some(spent) and spent.token is none
+  }
+
+  claim result or @accounts.row(address) == old @accounts.row(address)
   claim @accounts.differs_only_at(old @accounts, address)
 
   var account = @accounts.get(address) else return false
