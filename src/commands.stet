@@ -26,11 +26,28 @@ pub fn run(request: Request, client: net.Conn, staff_keys: config.Tokens) -> Rep
       }
   }
 
+  // Each other request gets its own command's reply, for just what the client sent.
   claim if request is :confirm(address, token, password) {
     if succeeds {
       confirm(address, tokens.digest(token), password) returned result
     } else {
       confirm(address, tokens.digest(token), password) failed _
+    }
+  }
+
+  claim if request is :login(address, password) {
+    if succeeds {
+      log_in(address, password) returned result
+    } else {
+      log_in(address, password) failed _
+    }
+  }
+
+  claim if request is :add(address, key) {
+    if succeeds {
+      add_account(address, key) returned result
+    } else {
+      add_account(address, key) failed _
     }
   }
 
@@ -50,9 +67,26 @@ pub fn run(request: Request, client: net.Conn, staff_keys: config.Tokens) -> Rep
 }
 
 fn add_account(address: Address, key: Str, client: net.Conn, staff_keys: config.Tokens) -> Reply {
+  // Only a staff key gets as far as the store, and then the reply is OK unless the change fails.
+  claim before saved_state.Database.change(_, _, _) {
+    auth_throttle.verify_token_text(client, key) returned :valid(_)
+  }
+
+  claim saved_state.Database.state never called
+  claim if succeeds {
+    (result is :ok) == (saved_state.Database.change returned _)
+  } else {
+    saved_state.Database.change failed _
+  }
+
   match auth_throttle.verify_token_text(client, key, staff_keys) {
     :valid(_) => {
-      database.change(rules.no_caller(), (state, _) => state.add_account(address))
+      database.change(rules.no_caller(), (state, _) => {
+        claim succeeds and State.add_account(address: address) called
+
+        state.add_account(address)
+      })
+
       :ok
     }
     :invalid => :denied
@@ -104,8 +138,30 @@ fn confirm(address: Address, digest: Digest, password: Str) -> Reply {
 
 // The library slows down guessing, and takes as long over an address that has no password.
 fn log_in(address: Address, password: Str, client: net.Conn) -> Reply {
+  // The reply follows from the library's verdict alone, and all kinds of wrong login look the same.
+  claim account.authenticate_conn.calls.size == 1
+  claim every account.authenticate_conn(_, _, _) returned verdict {
+    match verdict {
+      :known(_) => succeeds and result is :ok
+      :down => succeeds and result is :unavailable
+      :failed(_) => fails
+      else => succeeds and result is :bad_login
+    }
+  }
+
+  claim before account.authenticate_conn(_, _, _) {
+    credentials.wrap_password(Str(address), password) called
+  }
+
   offered = credentials.wrap_password(Str(address), password)
   outcome = account.authenticate_conn(client, offered, _ => {
+    // The library is given this address's own hash, and a missing account isn't a failure.
+    claim succeeds
+      and any State.password_hash(_, owner) returned hash {
+        owner == address
+          and if result is some((_, found, _)) { hash == found } else { hash is none }
+      }
+
     database.state().password_hash(address).map(hash => (Text(address), hash, 0))
   })
 

@@ -138,6 +138,8 @@ pub fn State.redeem(
 }
 
 pub fn State.password_hash(self, address: Address) -> Text? {
+  claim result == @accounts.row(address)?.password_hash
+
   (try @accounts.get(address)).password_hash
 }
 
