@@ -9,12 +9,20 @@ import server/account
 import server/config
 import server/listener
 import server/saved_state
+import ./commands
 import ./order { Order }
 import ./resets
-import ./state { database }
+import ./state { database, State }
 import ./talk
 import ./throttle { Throttle }
 import ./tokens { Mailer }
+
+// A token is only issued as it's mailed, and only spent by CONFIRM.
+claim never uses State.issue except [Mailer.send_new_token]
+claim never uses State.redeem except [commands.confirm]
+
+// Only these use the network, and their own claims say what they send.
+claim never uses network except [listener.serve, talk.handle_connection, Mailer.send_new_token]
 
 data Options is cli.Cli {
   listen: net.Address,  // where clients connect

@@ -4,7 +4,6 @@
 import error
 import tasks
 import server/jobs
-import server/rules
 import server/saved_state
 import ./address { Address }
 import ./state { database }
@@ -73,14 +72,8 @@ fn admit(address: Address) -> Bool {
   database.state().can_issue(address, Clock.now()) and Throttle.allow(address, Clock.monotonic())
 }
 
-// Each try makes a new token, so none has to be saved. It's issued only when the relay is about to
-// take the mail, so a try that fails sooner doesn't void the old token or count against the limit.
 fn mail_token(mailer: Mailer, address: Address) {
-  if not database.state().can_issue(address, Clock.now()) { return }
+  claim before Mailer.send_new_token(_, to) { to == address }
 
-  token = tokens.generate()
-  digest = tokens.digest(token)
-  mailer.send(address, token, confirm: () => {
-    database.change(rules.no_caller(), (state, tx) => state.issue(address, digest, tx.now))
-  })
+  if database.state().can_issue(address, Clock.now()) { mailer.send_new_token(address) }
 }

@@ -107,6 +107,16 @@ pub fn State.issue(edit self, address: Address, digest: Digest, now: Moment) -> 
   true
 }
 
+// Like `State.issue`, but as a change of its own, so true means that the token is on disk.
+pub fn save_token(address: Address, digest: Digest) -> Bool {
+  claim if succeeds {
+    State.issue(address: address, digest: digest) returned result
+      and saved_state.Database<State>.change<Bool> returned result
+  }
+
+  database.change(rules.no_caller(), (state, tx) => state.issue(address, digest, tx.now))
+}
+
 pub fn State.accepts(self, address: Address, digest: Digest, now: Moment) -> Bool {
   claim result == (@accounts.row(address) is some(own) and own.accepts(digest, now))
 

@@ -1,13 +1,13 @@
 // Reset tokens. Only this module can see a token's text, and the rest of the program has its
 // digest.
 import codec
-import error
 import settings
 import sha256
 import smtp
 import server/jobs
 import server/mail
 import ./address { Address }
+import ./state
 
 const random_bytes = 16
 
@@ -18,7 +18,7 @@ pub type Token = Sealed<Text>
 // What's saved in place of a token, so that a copy of the data can't be used to reset a password.
 pub type Digest = [u8; 32]
 
-pub fn generate() -> Token { Sealed(codec.hex(Random.bytes(random_bytes))) }
+fn generate() -> Token { Sealed(codec.hex(Random.bytes(random_bytes))) }
 
 // Seals whatever a client offers as a token, since it may be a real one.
 pub fn seal(take text: Text) -> Token { Sealed(text) }
@@ -39,9 +39,18 @@ pub fn Mailer.from_settings() -> Mailer {
   Mailer { relay: mail.relay_plain("SMTP"), sender }
 }
 
-// Makes one try at mailing a token. `confirm` is called when the relay has all of the mail but its
-// last line, and unless it returns true, the relay discards the mail.
-pub fn Mailer.send(self, to: Address, token: Token, confirm: fn() -> Bool fails error.Error) {
+// Makes one try at mailing a token. Each try makes a new one, so none has to be saved. It's issued
+// only when the relay has all of the mail but its last line, so a try that fails sooner doesn't
+// void the old token or count against the limit.
+pub fn Mailer.send_new_token(self, to: Address) {
+  // It sends one mail at most, and to nobody else.
+  claim never uses network except [mail.try_send_smtp_if]
+  claim mail.try_send_smtp_if.calls.size <= 1
+  claim before mail.try_send_smtp_if(_, _, sent, _, _, _) {
+    sent.to == [to.mailbox()] and sent.cc.is_empty() and sent.bcc.is_empty()
+  }
+
+  token = generate()
   message = smtp.Mail {
     sender: @sender.mailbox(),
     to: [to.mailbox()],
@@ -56,7 +65,15 @@ pub fn Mailer.send(self, to: Address, token: Token, confirm: fn() -> Bool fails 
       """,
   }
 
-  jobs.require_sent(mail.try_send_smtp_if(@relay, "", message, confirm: confirm))
+  verdict = mail.try_send_smtp_if(@relay, "", message, confirm: () => {
+    // The relay discards the mail unless this returns true, which means that its token was issued
+    // to its recipient.
+    claim if succeeds { state.save_token(to, digest(token)) returned result }
+
+    state.save_token(to, digest(token))
+  })
+
+  jobs.require_sent(verdict)
 }
 
 test "each token is new, and only its own text has its digest" {
