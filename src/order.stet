@@ -57,7 +57,7 @@ fn Line.leave(edit self, ticket: Int) {
 }
 
 // However a request ends, even in a panic, its Place is dropped, and the line moves on.
-pub unique type Place { ticket: Int } cleanup Order.leave(ticket)
+pub unique type Place { pub readonly ticket: Int } cleanup Order.leave(ticket)
 
 pub fn join() -> Place { Place { ticket: Order.join() } }
 

@@ -6,7 +6,7 @@ import server/config
 import server/listener
 import server/rate
 import ./commands
-import ./order
+import ./order { Order }
 import ./protocol { Reply }
 
 // Mailing a token writes to the disk, which can slow the next request a little. Every reply is held
@@ -28,16 +28,49 @@ pub const options: listener.Options = listener.Options {
 }
 
 pub fn handle_connection(edit connection: listener.Connection, staff_keys: config.Tokens) {
+  // No reply gets around the claims below.
+  claim never uses network except [serve_request]
+
   loop {
     connection.mark_idle()  // A shutdown doesn't wait for a connection that is between requests.
-    line = connection.read_line(protocol.max_line_size)
-    place = order.join()
-    due = Clock.monotonic() + min_reply_time
-    reply = tasks.limit_waits(max_wait, () => respond(line, connection.socket, staff_keys))
-    hold_until(due)
-    send_in_turn(edit connection, place, reply)
-    if reply.ends_connection { return }
+    if serve_request(edit connection, staff_keys).ends_connection { return }
   }
+}
+
+// Reads one request, and returns the reply that it sent.
+fn serve_request(edit connection: listener.Connection, staff_keys: config.Tokens) -> Reply {
+  // A request takes one place in line, before any of its work.
+  claim order.join.calls.size <= 1
+  claim before respond(_, _, _) { read_request returned _ }
+  claim never uses commands.run except [respond]
+
+  // Its reply is written once that place is first in line, and before the place is given up.
+  claim before Net.write_some(_, _) {
+    any order.join() returned place { Order.is_first(place.ticket) returned true }
+      and Order.leave never called
+  }
+
+  claim before listener.Connection.send(_, _) { Net.write_some returned _ }
+  claim never uses network except [read_request, respond, send_in_turn]
+
+  (line, place) = read_request(edit connection)
+  due = Clock.monotonic() + min_reply_time
+  reply = tasks.limit_waits(max_wait, () => respond(line, connection.socket, staff_keys))
+  hold_until(due)
+  send_in_turn(edit connection, place, reply)
+  reply
+}
+
+fn read_request(edit connection: listener.Connection) -> (List<u8>, order.Place) {
+  // A request joins the line as it's read, with no wait in between for another to overtake it.
+  claim before order.join() { listener.Connection.read_line returned _ }
+  claim listener.Connection.read_line.calls.size <= 1
+  claim never uses tasks except [listener.Connection.read_line]
+  claim never uses Timer except [listener.Connection.read_line]
+  claim never uses network except [listener.Connection.read_line]
+
+  line = connection.read_line(protocol.max_line_size)
+  (line, order.join())
 }
 
 // `tasks.sleep` won't do here. It lasts up to a millisecond longer unless other work wakes the
