@@ -11,7 +11,6 @@ import ./address { Address }
 import ./protocol { Reply, Request }
 import ./resets
 import ./state { database, State }
-import ./throttle { Throttle }
 import ./tokens { Digest }
 
 pub fn run(request: Request, client: net.Conn, staff_keys: config.Tokens) -> Reply {
@@ -51,9 +50,8 @@ pub fn run(request: Request, client: net.Conn, staff_keys: config.Tokens) -> Rep
     }
   }
 
-  // Only the commands below can reach the store, and none can see who has been throttled.
+  // Only the commands below can reach the store.
   claim never uses saved_state.Store except [add_account, resets.request, confirm, log_in]
-  claim never uses Throttle
 
   match request {
     :add(address, staff_key) => add_account(address, staff_key, client, staff_keys)

@@ -2,12 +2,15 @@
 import net
 import tasks
 import server/account
+import server/auth_throttle
 import server/config
 import server/listener
 import server/rate
+import server/saved_state
 import ./commands
 import ./order { Order }
 import ./protocol { Reply }
+import ./throttle { Throttle }
 
 // Mailing a token writes to the disk, which can slow the next request a little. Every reply is held
 // for this long, so that its timing doesn't show that.
@@ -31,6 +34,10 @@ pub fn handle_connection(edit connection: listener.Connection, staff_keys: confi
   // No reply gets around the claims below.
   claim never uses network except [serve_request]
 
+  // Only a command can see the accounts, and not even that can see who has been throttled.
+  claim never uses saved_state.Store except [commands.run]
+  claim never uses Throttle
+
   loop {
     connection.mark_idle()  // A shutdown doesn't wait for a connection that is between requests.
     if serve_request(edit connection, staff_keys).ends_connection { return }
@@ -52,6 +59,10 @@ fn serve_request(edit connection: listener.Connection, staff_keys: config.Tokens
 
   claim before listener.Connection.send(_, _) { Net.write_some returned _ }
   claim never uses network except [read_request, respond, send_in_turn]
+
+  // That reply is the answer to the line that was read.
+  claim before respond(asked, _, _) { listener.Connection.read_line returned asked }
+  claim before send_in_turn(_, _, sent) { respond returned sent and hold_until returned _ }
 
   (line, place) = read_request(edit connection)
   due = Clock.monotonic() + min_reply_time
@@ -86,6 +97,18 @@ fn send_in_turn(edit connection: listener.Connection, take place: order.Place, r
   claim before Net.write_some(_, _) { order.Place.wait_for_turn returned true }
   claim before listener.Connection.send(_, _) { order.Place.wait_for_turn returned true }
 
+  // All that's written is the reply's fixed line.
+  claim never uses network except [
+    Net.write_some,
+    listener.Connection.send,
+    listener.Connection.flush,
+  ]
+  claim Net.write_some.calls.size <= 1 and listener.Connection.send.calls.size <= 1
+  claim before Net.write_some(_, bytes) { bytes == reply.line.bytes + ['\n'] }
+  claim before listener.Connection.send(_, rest) {
+    any Net.write_some(_, bytes) returned :sent(size) { rest == bytes[size..] }
+  }
+
   text = "{reply.line}\n"
   if not place.wait_for_turn() { fail listener.EndReason.aborted }
   :sent(size) = Net.write_some(connection.socket, text) else fail listener.EndReason.aborted
@@ -96,6 +119,14 @@ fn send_in_turn(edit connection: listener.Connection, take place: order.Place, r
 }
 
 fn respond(line: [u8], client: net.Conn, staff_keys: config.Tokens) -> Reply {
+  // It passes on the parser's or the command's reply, and every failure looks the same.
+  claim protocol.parse(line) failed result
+    or commands.run returned result
+    or (commands.run failed _ and result is :unavailable)
+
+  // The socket is only for the libraries that limit a client's guesses.
+  claim never uses network except [auth_throttle.verify_token_text, account.authenticate_conn]
+
   request = protocol.parse(line) catch refusal { return refusal }
   commands.run(request, client, staff_keys) catch e {
     if rate.spend(failure_logs, "all", 1) { Log.line("can't carry out a request: {e}") }
