@@ -1,6 +1,7 @@
 // These tests run the real main on a simulated network, disk and clock.
 import net
 import tasks
+import server/jobs
 import server/scenarios {
   checkpoint, kill, move_clock, power_loss, send_sigterm, set_disk_fault, set_peer, start,
   stored_rows, wait, write_bytes,
@@ -13,19 +14,17 @@ const ann = "ann@example.com"
 const bo = "bo@example.com"
 const nobody = "nobody@example.com"
 
-fn with_server(scenario: fn()) {
-  scenarios.run(
-    main,
-    settings: [
-      "--listen",
-      "127.0.0.1:8090",
-      "STAFF_KEYS=sam:{staff_key}",
-      "SMTP={scenarios.mail_relay_address("relay")}",
-      "MAIL_FROM=accounts@example.com",
-    ],
-    scenario,
-  )
+fn settings() -> List<Text> {
+  [
+    "--listen",
+    "127.0.0.1:8090",
+    "STAFF_KEYS=sam:{staff_key}",
+    "SMTP={scenarios.mail_relay_address("relay")}",
+    "MAIL_FROM=accounts@example.com",
+  ]
 }
+
+fn with_server(scenario: fn()) { scenarios.run(main, settings: settings(), scenario) }
 
 // Sends a request on the named connection, which stays open. Returns the reply, which is empty if
 // there wasn't one.
@@ -166,6 +165,53 @@ test "a failing disk doesn't tell the addresses apart either" {
     for address in [ann, bo, nobody] {
       expect send("stranger", "RESET {address}") == "ERR unavailable"
     }
+  })
+}
+
+// This stands for the queue in resets.stet.
+data Requests {}
+Requests is jobs.Queue { name = "requests" }
+
+// With FLOOD set, this fills the queue before the server starts, since sending that many requests
+// would take too long. slow/flood.py does send them.
+fn flooded_main() -> u8 {
+  if Env.get("FLOOD") is not none {
+    fill_queue() catch e { panic("can't fill the queue: {e}") }
+  }
+
+  main()
+}
+
+fn fill_queue() {
+  with saved_state.Store = database.open() {
+    database.upkeep().run(() => state.change_queues(tx => {
+      for _ in 0..100_500 { Requests {}.add(edit tx, "everyone", "flood@example.com") }
+    }))
+  }
+}
+
+fn reset_all() -> List<Text> {
+  tasks.map([ann, bo, nobody], address => send(address, "RESET {address}"))
+}
+
+test "a full queue refuses every address alike, and takes requests again as it drains" {
+  set_time_limit(120s)
+  scenarios.run(flooded_main, settings: settings(), () => {
+    for address in [ann, bo] { expect add(address) == "OK" }
+    for _ in 0..2 { reset(bo) }
+    token = new_token(bo)
+    set_disk_fault(:slow(300ms))  // so that the queue drains by about 100 a second
+    start(["FLOOD=1"])
+
+    since = checkpoint()
+    expect reset_all().all(reply => reply == "ERR unavailable")
+    expect since.log_lines().count(line => line.contains("too many reset requests")) == 3
+
+    // A token that has already been sent still works.
+    expect send("owner", "CONFIRM {bo} {token} a new password") == "OK"
+
+    wait(10s)
+    expect reset_all().all(reply => reply == "OK")
   })
 }
 
