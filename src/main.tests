@@ -419,6 +419,71 @@ test "a token goes only to its owner's mail, and neither it nor a password is lo
   })
 }
 
+// ## What a stranger can learn
+
+type Standing = no_account | no_password | has_password_and_token | throttled
+
+type Probe =
+  | request
+  | guess_token
+  | guess_passwords
+  | add_again
+  | pause
+  | fill_disk
+  | mend_disk
+  | cut_power
+
+type Probes = List<Probe> where it.size <= 12
+
+// Returns each reply that these probes of Ann's address get.
+fn transcript(standing: Standing, probes: Probes) -> List<Text> {
+  var seen = List<Text>()
+  with_server(() => {
+    if standing is not :no_account { expect add(ann) == "OK" }
+    if standing is :has_password_and_token { expect confirm(ann, new_token(ann)) == "OK" }
+    match standing {
+      :has_password_and_token => reset(ann)
+      :throttled => for _ in 0..3 { reset(ann) }
+      else => {}
+    }
+
+    for probe in probes {
+      match probe {
+        :request => seen.push(send_timed("RESET {ann}"))
+        :guess_token => seen.push(send_timed("CONFIRM {ann} {"0".repeat(32)} short"))
+        :guess_passwords => for i in 0..3 { seen.push(send_timed("LOGIN {ann} guess {i}")) }
+        :add_again => seen.push(send_timed("ADD {ann} {staff_key}"))
+        :pause => wait(5s)
+        :fill_disk => set_disk_fault(:full, optional: true)
+        :mend_disk => set_disk_fault(:ok)
+        :cut_power => {
+          set_disk_fault(:ok)
+          power_loss()
+          start([])
+        }
+      }
+    }
+  })
+
+  seen
+}
+
+// Sends a request on a new connection, and expects its reply after just the least time, give or
+// take the simulator's 2 ms.
+fn send_timed(request: Str) -> Text {
+  socket = connect()
+  began = Clock.monotonic()
+  socket.add("{request}\n".bytes)
+  reply = next_reply(socket)
+  expect 100ms <= Clock.monotonic() - began <= 102ms
+  reply
+}
+
+test "no series of probes tells an account from no account" (probes: Probes) {
+  expect transcript(each(:no_password, :has_password_and_token, :throttled), probes)
+    == transcript(:no_account, probes)
+}
+
 // ## Order and timing
 
 // `write_bytes` lingers after a reply, so a test of exact timing needs a plain socket.
