@@ -30,6 +30,12 @@ fn Account.recent_issue_times(self, now: Moment) -> List<Moment> {
 }
 
 pub fn Account.is_throttled(self, now: Moment) -> Bool {
+  // Nobody is refused before they've had their three.
+  claim result
+    == (@issue_times.count(
+      time => is_within_hour(now, from: time) or is_within_hour(time, from: now)
+    ) >= 3)
+
   @recent_issue_times(now).size >= max_tokens_per_window
 }
 

@@ -12,6 +12,8 @@ fn is_canonical(text: Str) -> Bool {
 pub fn Address.parse(text: Str) -> Address? { Address.of(text.lower_ascii()) }
 
 pub fn Address.mailbox(self) -> smtp.Mailbox {
+  claim result.address.as_str() == Str(self)
+
   address = smtp.Address.parse(Str(self)) else panic("an Address has been parsed once already")
   smtp.Mailbox { name: "", address }
 }

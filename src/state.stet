@@ -92,6 +92,8 @@ pub fn State.add_account(edit self, address: Address) {
 }
 
 pub fn State.can_issue(self, address: Address, now: Moment) -> Bool {
+  claim result == (@accounts.row(address) is some(own) and not own.is_throttled(now))
+
   @accounts.get(address) is some(account) and not account.is_throttled(now)
 }
 
