@@ -184,7 +184,7 @@ fn flooded_main() -> u8 {
 
 fn fill_queue() {
   with saved_state.Store = database.open() {
-    database.upkeep().run(() => state.change_queues(tx => {
+    database.upkeep().run(() => state.change_queues(database, tx => {
       for _ in 0..100_500 { Requests {}.add(edit tx, "everyone", "flood@example.com") }
     }))
   }
@@ -451,7 +451,7 @@ fn transcript(standing: Standing, probes: Probes) -> List<Text> {
       match probe {
         :request => seen.push(send_timed("RESET {ann}"))
         :guess_token => seen.push(send_timed("CONFIRM {ann} {"0".repeat(32)} short"))
-        :guess_passwords => for i in 0..3 { seen.push(send_timed("LOGIN {ann} guess {i}")) }
+        :guess_passwords => for i in 0..6 { seen.push(send_timed("LOGIN {ann} guess {i}")) }
         :add_again => seen.push(send_timed("ADD {ann} {staff_key}"))
         :pause => wait(5s)
         :fill_disk => set_disk_fault(:full, optional: true)

@@ -29,7 +29,7 @@ pub fn request(address: Address) {
   claim never uses saved_state.Store except [state.change_queues]
   claim if succeeds { state.change_queues returned _ } else { state.change_queues failed _ }
 
-  state.change_queues(tx => {
+  state.change_queues(database, tx => {
     // Only a full queue refuses a request.
     claim fails == (Requests {}.count_for(old tx, everyone) >= max_waiting_requests)
     claim if succeeds { jobs.Queue.add<Requests> called }

@@ -71,15 +71,19 @@ fn keeps_token_count(was: Account?, account: Account?, now: Moment) -> Bool {
   after.token is some(token) and before.issue(token.digest, now) and before == after
 }
 
-// Makes a change to the queues of jobs, without showing `change` the accounts.
-pub fn change_queues(change: pure fn(edit saved_state.Tx) fails error.Error allowing marks.InTx) {
+// Makes a change to the queues of jobs. `change` isn't shown the accounts, and this function is
+// generic so that it can't read them either.
+pub fn change_queues<S: saved_state.Stored>(
+  any_database: saved_state.Database<S>,
+  change: pure fn(edit saved_state.Tx) fails error.Error allowing marks.InTx,
+) {
   claim if succeeds {
     saved_state.Database.change returned _
   } else {
     saved_state.Database.change failed _
   }
 
-  database.change(rules.no_caller(), (_, tx) => change(edit tx))
+  any_database.change(rules.no_caller(), (_, tx) => change(edit tx))
 }
 
 // An account that already has this address is saved again as it is. If nothing were written for it,
