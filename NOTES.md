@@ -5,6 +5,7 @@
 - **Are confirming and setting a password two requests?** Here they're one, so that a token is only ever accepted once, and a connection that many users share holds nobody's half-finished reset. So a front end can't test a token before it asks for the password.
 - **How many is "a few", and how long does a token last?** Three in any hour, and one hour. A shorter life would let a stranger use up the three, and leave the owner with no working token for the rest of the hour.
 - **Is the order of replies kept for each connection, or for the whole server?** For the whole server, since an attacker can race two connections. The price is that one slow request delays everyone's replies.
+- **How fine a difference in timing has to be hidden?** Mailing a token still moves other replies by about 0.01 ms, as README.md describes. Hiding that too would probably take a separate process for the lookups and the mail.
 
 ## Rules that must always hold
 1. My token works at most once, only before it expires, and only for my account.
@@ -17,6 +18,7 @@
 
 ## Other rules
 - Commands and addresses can be in any case. An address has to be ASCII, and mail goes to its lower-case form.
+- Adding an address that already has an account changes nothing, but waits for the disk and can fail just as adding a new one does.
 - A new password needs at least 8 characters, and can't be one of the most common. `ERR bad_password` is only sent for a good token, and doesn't spend it.
 - A wrong token doesn't void the right one, and nor does a throttled request.
 - At most three requests for an account are acted on in any hour, even if their mail can't be sent. A restart clears that count, but not the count of tokens.
