@@ -73,6 +73,7 @@ fn add_account(address: Address, key: Str, client: net.Conn, staff_keys: config.
   claim saved_state.Database.state never called
   claim if succeeds {
     (result is :ok) == (saved_state.Database.change returned _)
+      and (result is :ok) == (auth_throttle.verify_token_text returned :valid(_))
   } else {
     saved_state.Database.change failed _
   }

@@ -9,17 +9,19 @@ import server/account
 import server/config
 import server/listener
 import server/saved_state
+import ./accounts { Account }
 import ./commands
 import ./order { Order }
 import ./resets
-import ./state { database, State }
+import ./state { database }
 import ./talk
 import ./throttle { Throttle }
 import ./tokens { Mailer }
 
-// A token is only issued as it's mailed, and only spent by CONFIRM.
-claim never uses State.issue except [Mailer.send_new_token]
-claim never uses State.redeem except [commands.confirm]
+// A token is only issued as it's mailed, and only spent by CONFIRM. The store's rule issues one to
+// a copy of an account, to check a change.
+claim never uses Account.issue except [Mailer.send_new_token, state.keeps_token_count]
+claim never uses Account.redeem except [commands.confirm]
 
 // Only these use the network, and their own claims say what they send.
 claim never uses network except [listener.serve, talk.handle_connection, Mailer.send_new_token]

@@ -120,6 +120,7 @@ fn send_in_turn(edit connection: listener.Connection, take place: order.Place, r
 
 fn respond(line: [u8], client: net.Conn, staff_keys: config.Tokens) -> Reply {
   // It passes on the parser's or the command's reply, and every failure looks the same.
+  claim commands.run.calls.size <= 1
   claim protocol.parse(line) failed result
     or commands.run returned result
     or (commands.run failed _ and result is :unavailable)
