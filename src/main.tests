@@ -1,5 +1,6 @@
 // These tests run the real main on a simulated network, disk and clock.
 import net
+import sim
 import tasks
 import server/jobs
 import server/scenarios {
@@ -421,7 +422,22 @@ test "a token goes only to its owner's mail, and neither it nor a password is lo
 
 // ## What a stranger can learn
 
-type Standing = no_account | no_password | has_password_and_token | throttled
+type Standing = no_account | no_password | has_password_and_token | throttled | logged_in
+
+// Gives Ann's address this standing.
+fn set_up(standing: Standing) {
+  if standing is not :no_account { expect add(ann) == "OK" }
+  if standing is :has_password_and_token | :logged_in {
+    expect confirm(ann, new_token(ann)) == "OK"
+  }
+
+  match standing {
+    :no_account | :no_password => {}
+    :has_password_and_token => reset(ann)
+    :throttled => for _ in 0..3 { reset(ann) }
+    :logged_in => expect log_in(ann, "a new password") == "OK"
+  }
+}
 
 type Probe =
   | request
@@ -439,14 +455,7 @@ type Probes = List<Probe> where it.size <= 12
 fn transcript(standing: Standing, probes: Probes) -> List<Text> {
   var seen = List<Text>()
   with_server(() => {
-    if standing is not :no_account { expect add(ann) == "OK" }
-    if standing is :has_password_and_token { expect confirm(ann, new_token(ann)) == "OK" }
-    match standing {
-      :has_password_and_token => reset(ann)
-      :throttled => for _ in 0..3 { reset(ann) }
-      else => {}
-    }
-
+    set_up(standing)
     for probe in probes {
       match probe {
         :request => seen.push(send_timed("RESET {ann}"))
@@ -482,6 +491,51 @@ fn send_timed(request: Str) -> Text {
 test "no series of probes tells an account from no account" (probes: Probes) {
   expect transcript(each(:no_password, :has_password_and_token, :throttled), probes)
     == transcript(:no_account, probes)
+}
+
+// Sends each request on a connection of its own, `gap` apart, and doesn't wait for the replies.
+fn send_all(requests: [Text], gap: Duration = 0s) -> List<net.Conn> {
+  sockets = requests.map(_ => connect())
+  for i, socket in sockets {
+    socket.add("{requests[i]}\n".bytes)
+    _ = tasks.sleep(gap)
+  }
+
+  sockets
+}
+
+// Guesses at Ann's password behind a crowd of other wrong logins, and then again once they've gone.
+// Returns each reply and its time. Logins have to queue after 200 wrong ones.
+fn guesses_in_crowd(standing: Standing, crowd: Size, guesses: Size) -> List<(Text, Duration)> {
+  sim.set_max_delay(0ms)
+  var seen = List<(Text, Duration)>()
+  with_server(() => {
+    set_up(standing)
+    began = Clock.monotonic()
+    _others = send_all(List.filled_by(crowd, i => "LOGIN user{i}@example.com guess"))
+    wait(100ms)
+    for socket in send_all(List.filled_by(guesses, i => "LOGIN {ann} early guess {i}"), gap: 3ms) {
+      seen.push((next_reply(socket), Clock.monotonic() - began))
+    }
+
+    wait(1s)
+    for i in 0..6 {
+      seen.push((log_in(ann, "late guess {i}"), Clock.monotonic() - began))
+    }
+  })
+
+  seen
+}
+
+// Expects the same replies at the same times, give or take the simulator's 2 ms.
+fn expect_alike(ours: [(Text, Duration)], theirs: [(Text, Duration)]) {
+  expect ours.map(((reply, _)) => reply) == theirs.map(((reply, _)) => reply)
+  for i, (_, time) in ours { expect -2ms <= time - theirs[i].1 <= 2ms }
+}
+
+test "guesses that queue behind a crowd don't show that the owner has just logged in" {
+  crowd = each(204, 260)
+  expect_alike(guesses_in_crowd(:logged_in, crowd, 8), guesses_in_crowd(:no_account, crowd, 8))
 }
 
 // ## Order and timing
