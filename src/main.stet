@@ -23,6 +23,9 @@ import ./tokens { Mailer }
 claim never uses Account.issue except [Mailer.send_new_token, state.keeps_token_count]
 claim never uses Account.redeem except [commands.confirm]
 
+// No cache of right passwords outlives one login, since it would show which accounts exist.
+claim never uses account.MemoryLoginCache.new except [commands.log_in]
+
 // Only these use the network, and their own claims say what they send.
 claim never uses network except [listener.serve, talk.handle_connection, Mailer.send_new_token]
 

@@ -489,7 +489,7 @@ fn send_timed(request: Str) -> Text {
 }
 
 test "no series of probes tells an account from no account" (probes: Probes) {
-  expect transcript(each(:no_password, :has_password_and_token, :throttled), probes)
+  expect transcript(each(:no_password, :has_password_and_token, :throttled, :logged_in), probes)
     == transcript(:no_account, probes)
 }
 
@@ -504,38 +504,47 @@ fn send_all(requests: [Text], gap: Duration = 0s) -> List<net.Conn> {
   sockets
 }
 
+// Returns the time since `since`, and moves that up to now.
+fn lap(edit since: MonotonicTime) -> Duration {
+  now = Clock.monotonic()
+  now - replace(edit since, now)
+}
+
 // Guesses at Ann's password behind a crowd of other wrong logins, and then again once they've gone.
-// Returns each reply and its time. Logins have to queue after 200 wrong ones.
+// Returns each reply, and the time since the one before. Logins queue after 200 wrong ones.
 fn guesses_in_crowd(standing: Standing, crowd: Size, guesses: Size) -> List<(Text, Duration)> {
   sim.set_max_delay(0ms)
   var seen = List<(Text, Duration)>()
   with_server(() => {
     set_up(standing)
-    began = Clock.monotonic()
-    _others = send_all(List.filled_by(crowd, i => "LOGIN user{i}@example.com guess"))
+    var last_reply = Clock.monotonic()
+    others = List.filled_by(crowd, i => Text("LOGIN user{i}@example.com guess"))
+    _first = send_all(others.first_items(200))
+    wait(60ms)  // Otherwise a turn comes just as the rest give up, and chance breaks the tie.
+    _rest = send_all(others[min(crowd, 200)..])
     wait(100ms)
     for socket in send_all(List.filled_by(guesses, i => "LOGIN {ann} early guess {i}"), gap: 3ms) {
-      seen.push((next_reply(socket), Clock.monotonic() - began))
+      seen.push((next_reply(socket), lap(edit last_reply)))
     }
 
     wait(1s)
     for i in 0..6 {
-      seen.push((log_in(ann, "late guess {i}"), Clock.monotonic() - began))
+      seen.push((log_in(ann, "late guess {i}"), lap(edit last_reply)))
     }
   })
 
   seen
 }
 
-// Expects the same replies at the same times, give or take the simulator's 2 ms.
-fn expect_alike(ours: [(Text, Duration)], theirs: [(Text, Duration)]) {
+// The sizes aren't drawn, since near a limit two runs can differ by chance. The queue moves in
+// steps of 10 ms, so two of them are allowed for. One more turn in it takes 125 ms.
+test "guesses that queue behind a crowd don't tell an account from no account" {
+  standing = each(:no_password, :has_password_and_token, :throttled, Standing.logged_in)
+  (crowd, guesses) = (each(0, 204, 260), each(3, 8))
+  ours = guesses_in_crowd(standing, crowd, guesses)
+  theirs = guesses_in_crowd(:no_account, crowd, guesses)
   expect ours.map(((reply, _)) => reply) == theirs.map(((reply, _)) => reply)
-  for i, (_, time) in ours { expect -2ms <= time - theirs[i].1 <= 2ms }
-}
-
-test "guesses that queue behind a crowd don't show that the owner has just logged in" {
-  crowd = each(204, 260)
-  expect_alike(guesses_in_crowd(:logged_in, crowd, 8), guesses_in_crowd(:no_account, crowd, 8))
+  for i, (_, time) in ours { expect -25ms <= time - theirs[i].1 <= 25ms }
 }
 
 // ## Order and timing
