@@ -694,6 +694,7 @@ test "whatever fails, a token is spent exactly when its password is set" {
   with_accounts(() => {
     token = new_token(ann)
     reply = simulate(() => send("first", "CONFIRM {ann} {token} the first password"))
+    if reply != "OK" { wait(1m) }  // The change may still be on its way to the disk.
 
     scenarios.close("front end")
     was_set = log_in(ann, "the first password") == "OK"
