@@ -153,16 +153,21 @@ fn log_in(address: Address, password: Str, client: net.Conn) -> Reply {
   }
 
   offered = credentials.wrap_password(Str(address), password)
-  outcome = account.authenticate_conn(client, offered, _ => {
-    // The library is given this address's own hash, and a missing account isn't a failure.
-    claim succeeds
-      and any State.password_hash(_, owner) returned hash {
-        owner == address
-          and if result is some((_, found, _)) { hash == found } else { hash is none }
-      }
 
-    database.state().password_hash(address).map(hash => (Text(address), hash, 0))
-  })
+  // The library limits guesses differently while it remembers a right password, which would show
+  // that the account exists. So each login has an empty cache of its own.
+  outcome = with account.LoginCache = account.MemoryLoginCache.new() {
+    account.authenticate_conn(client, offered, _ => {
+      // The library is given this address's own hash, and a missing account isn't a failure.
+      claim succeeds
+        and any State.password_hash(_, owner) returned hash {
+          owner == address
+            and if result is some((_, found, _)) { hash == found } else { hash is none }
+        }
+
+      database.state().password_hash(address).map(hash => (Text(address), hash, 0))
+    })
+  }
 
   match outcome {
     :known(_) => :ok

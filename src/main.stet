@@ -39,11 +39,7 @@ fn main() {
   staff_keys = config.tokens_from_env("STAFF_KEYS")
   mailer = Mailer.from_settings()
   account.reserve_hash_memory()
-  var recent_logins = account.MemoryLoginCache.new()
-  with saved_state.Store = database.open(),
-      Order = order.new(),
-      Throttle = throttle.new(),
-      account.LoginCache = edit recent_logins {
+  with saved_state.Store = database.open(), Order = order.new(), Throttle = throttle.new() {
     database.upkeep().run(() => {
       has_listened = listener.serve(
         address.host,
