@@ -143,6 +143,15 @@ test "no more than ten failed requests a minute are logged" {
   })
 }
 
+test "logins that have to queue don't each write to the log" {
+  with_server(() => {
+    since = checkpoint()
+    sockets = send_all(List.filled_by(300, i => "LOGIN user{i}@example.com guess"))
+    for socket in sockets { expect next_reply(socket).starts_with("ERR ") }
+    expect since.log_lines().size <= 10
+  })
+}
+
 // ## Requesting a reset
 
 test "known, throttled and unknown addresses get the same bytes, and only the first gets mail" {
