@@ -143,12 +143,24 @@ test "no more than ten failed requests a minute are logged" {
   })
 }
 
-test "logins that have to queue don't each write to the log" {
+test "a flood of any request adds only a few lines to the log, whoever writes them" {
   with_server(() => {
+    (command, rest) = each(
+      ("LOGIN", " guess"),
+      ("ADD", " guess"),
+      ("ADD", " {staff_key}"),
+      ("RESET", ""),
+      ("RESET", " extra"),
+      ("CONFIRM", " guess a new password"),
+      ("HELLO", ""),
+    )
+    set_disk_fault(each(:ok, :full), optional: true)
     since = checkpoint()
-    sockets = send_all(List.filled_by(300, i => "LOGIN user{i}@example.com guess"))
-    for socket in sockets { expect next_reply(socket).starts_with("ERR ") }
-    expect since.log_lines().size <= 10
+    sockets = send_all(List.filled_by(300, i => "{command} user{i}@example.com{rest}"))
+    for socket in sockets { expect next_reply(socket).ends_with("\n") }
+
+    // That's ten for the requests, and the store's few reports of its disk.
+    expect since.log_lines().size <= 20
   })
 }
 
