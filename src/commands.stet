@@ -67,9 +67,11 @@ pub fn run(request: Request, client: net.Conn, staff_keys: config.Tokens) -> Rep
 }
 
 fn add_account(address: Address, key: Str, client: net.Conn, staff_keys: config.Tokens) -> Reply {
-  // Only a staff key gets as far as the store, and then the reply is OK unless the change fails.
+  // Only a staff key gets as far as the store. The reply is then OK, unless memory is short or the
+  // change fails.
   claim before saved_state.Database.change(_, _, _) {
     auth_throttle.verify_token_text(client, key) returned :valid(_)
+      and config.has_memory_for_growth returned true
   }
 
   claim saved_state.Database.state never called
@@ -77,11 +79,15 @@ fn add_account(address: Address, key: Str, client: net.Conn, staff_keys: config.
     (result is :ok) == (saved_state.Database.change returned _)
       and (result is :ok) == (auth_throttle.verify_token_text returned :valid(_))
   } else {
-    saved_state.Database.change failed _
+    config.has_memory_for_growth returned false or saved_state.Database.change failed _
   }
 
   match auth_throttle.verify_token_text(client, key, staff_keys) {
     :valid(_) => {
+      // A store that's short of memory still takes a change that adds nothing, which would show
+      // that the account exists. This refuses every address a little before that.
+      if not config.has_memory_for_growth() { fail error.unavailable("memory is nearly full") }
+
       database.change(rules.no_caller(), (state, _) => {
         claim succeeds and State.add_account(address: address) called
 
