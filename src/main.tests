@@ -288,6 +288,21 @@ test "requests outlast a relay's outage and restarts, and are still limited when
   })
 }
 
+test "a relay that hangs up on mails for a few seconds doesn't use up the account's tokens" {
+  with_accounts(() => {
+    set_peer("relay", :drop)
+    reset(ann)
+    wait(10s)
+    lost = tokens_sent(ann).size
+
+    set_peer("relay", :ok)
+    wait(20m, jumps: 20)
+    scenarios.close("front end")
+    expect tokens_sent(ann).size == lost + 1
+    expect tokens_sent(ann).last() is some(token) and confirm(ann, token) == "OK"
+  })
+}
+
 test "the server won't start with its mail going to the log" {
   with_server(() => {
     send_sigterm()
