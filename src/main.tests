@@ -288,11 +288,15 @@ test "requests outlast a relay's outage and restarts, and are still limited when
   })
 }
 
-test "a relay that hangs up on mails for a few seconds doesn't use up the account's tokens" {
+type LapseSeconds = Int where 0 <= it <= 540
+
+test "however the relay fails for up to nine minutes, a token that works follows" (
+  seconds: LapseSeconds,
+) {
   with_accounts(() => {
-    set_peer("relay", :drop)
+    set_peer("relay", each(:drop, :stall, :down, :status(421), :status(451)))
     reset(ann)
-    wait(10s)
+    wait(1s * seconds)
     lost = tokens_sent(ann).size
 
     set_peer("relay", :ok)
