@@ -307,6 +307,15 @@ test "however the relay fails for up to nine minutes, a token that works follows
   })
 }
 
+test "the wait after one account's lost mail doesn't hold up another's" {
+  with_accounts(() => {
+    set_peer("relay", :drop)
+    reset(ann)
+    set_peer("relay", :ok)
+    expect confirm(bo, new_token(bo)) == "OK" and tokens_sent(ann).size == 1
+  })
+}
+
 test "the server won't start with its mail going to the log" {
   with_server(() => {
     send_sigterm()

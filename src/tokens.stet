@@ -1,6 +1,7 @@
 // Reset tokens. Only this module can see a token's text, and the rest of the program has its
 // digest.
 import codec
+import error
 import settings
 import sha256
 import smtp
@@ -10,6 +11,10 @@ import ./address { Address }
 import ./state
 
 const random_bytes = 16
+
+// A mail that may have been sent has used up a token, so quick tries would soon use up all three.
+// The library waits this long after a mail that the relay defers.
+const wait_after_lost_mail = 5m
 
 // It has no `to` list, so it can't be passed to any port, and it can't be printed or saved.
 pub sealed Sealed
@@ -73,7 +78,12 @@ pub fn Mailer.send_new_token(self, to: Address) {
     state.save_token(to, digest(token))
   })
 
-  jobs.require_sent(verdict)
+  // As `:retry`, the wait delays only this mail. In a plain failure, it would pause the whole
+  // queue.
+  jobs.require_sent(match verdict {
+    :outcome_unknown(e) => :retry(error.with_retry_after(e, wait_after_lost_mail))
+    else => verdict
+  })
 }
 
 test "each token is new, and only its own text has its digest" {
