@@ -156,8 +156,8 @@ fn log_in(address: Address, password: Str, client: net.Conn) -> Reply {
     }
   }
 
-  claim before account.authenticate_conn(_, _, _) {
-    credentials.wrap_password(Str(address), password) called
+  claim before account.authenticate_conn(_, checked, _) {
+    credentials.wrap_password(Str(address), password) returned checked
   }
 
   offered = credentials.wrap_password(Str(address), password)

@@ -1,4 +1,5 @@
 // Handles one connection: it reads each request, and sends its reply.
+import error
 import net
 import tasks
 import server/account
@@ -37,6 +38,13 @@ pub fn handle_connection(edit connection: listener.Connection, staff_keys: confi
   // Only a command can see the accounts, and not even that can see who has been throttled.
   claim never uses saved_state.Store except [commands.run]
   claim never uses Throttle
+
+  // A line may have a token's text, so no code that sees one can print, log or save anything.
+  claim never uses Log except [commands.run, log_failure]
+  claim never uses Console
+  claim never uses Stdout
+  claim never uses Stderr
+  claim never uses files except [commands.run]
 
   loop {
     connection.mark_idle()  // A shutdown doesn't wait for a connection that is between requests.
@@ -130,9 +138,13 @@ fn respond(line: [u8], client: net.Conn, staff_keys: config.Tokens) -> Reply {
 
   request = protocol.parse(line) catch refusal { return refusal }
   commands.run(request, client, staff_keys) catch e {
-    if rate.spend(failure_logs, "all", 1) { Log.line("can't carry out a request: {e}") }
+    log_failure(e)
     :unavailable
   }
+}
+
+fn log_failure(failure: error.Error) {
+  if rate.spend(failure_logs, "all", 1) { Log.line("can't carry out a request: {failure}") }
 }
 
 // The protocol has no message for the end of a connection.
