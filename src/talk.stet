@@ -58,6 +58,7 @@ fn serve_request(edit connection: listener.Connection, staff_keys: config.Tokens
   claim order.join.calls.size <= 1
   claim before respond(_, _, _) { read_request returned _ }
   claim never uses commands.run except [respond]
+  claim never uses log_failure except [respond]
 
   // Its reply is written once that place is first in line, and before the place is given up.
   claim before Net.write_some(_, _) {
@@ -132,6 +133,9 @@ fn respond(line: [u8], client: net.Conn, staff_keys: config.Tokens) -> Reply {
   claim protocol.parse(line) failed result
     or commands.run returned result
     or (commands.run failed _ and result is :unavailable)
+
+  // All that it logs is the command's own failure.
+  claim before log_failure(logged) { commands.run failed logged }
 
   // The socket is only for the libraries that limit a client's guesses.
   claim never uses network except [auth_throttle.verify_token_text, account.authenticate_conn]
