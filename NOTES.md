@@ -1,15 +1,5 @@
 # Notes
 
-## Open questions
-- **Where do accounts come from?** SPEC.md doesn't say. Staff add them with a key, and an account has no password until its owner resets it. Nothing removes or renames one.
-- **Are confirming and setting a password two requests?** Here they're one, so that a token is only ever accepted once, and a connection that many users share holds nobody's half-finished reset. So a front end can't test a token before it asks for the password.
-- **How many is "a few", and how long does a token last?** Three in any hour, and one hour. A shorter life would let a stranger use up the three, and leave the owner with no working token for the rest of the hour.
-- **Is the order of replies kept for each connection, or for the whole server?** For the whole server, since an attacker can race two connections. The price is that one slow request delays everyone's replies, and a stranger who floods LOGIN can hold them all at 2 seconds.
-- **When has a request arrived, if it's sent before the last one on its connection is answered?** Here, only once that reply has left. So another connection's later request can overtake it, a connection gets ten replies a second at most, and a shutdown can leave the rest of a long batch unanswered. Reading ahead would mend those, but would let one client's batch hold up everyone.
-- **How fine a difference in timing has to be hidden?** Mailing a token can still move other replies a little, and a stranger can overload the server to get past the 100 ms that hides it, as README.md describes. Hiding that too would probably take a separate process for the lookups and the mail.
-- **Should a mail that the relay refuses at its very end count as a token?** It does, and it voids the old one, since the relay has seen it. So a relay that loses or refuses three in a row, over ten minutes, leaves the owner with no token for the rest of the hour, and the request is dropped. The alternative is to give the count back after a definite refusal.
-- **Must a token expire on time if the machine's clock is wrong?** It goes by that clock. A token issued while the clock is a day fast is refused once the clock is put right, and then works for an hour the next day. The alternative is to void every token when the clock is set back.
-
 ## Rules that must always hold
 1. My token works at most once, only before it expires, and only for my account.
 2. Once I'm sent a new token, my old one is void.
@@ -21,15 +11,22 @@
 
 ## Other rules
 - Commands and addresses can be in any case. An address has to be ASCII, and mail goes to its lower-case form.
+- Only staff add accounts, and an account has no password until its owner resets it. Nothing removes or renames one.
 - Adding an address that already has an account changes nothing, but waits for the disk and can fail just as adding a new one does. Every ADD gets `ERR unavailable` once the data fills 70% of the memory limit.
+- One request both spends a token and sets the password, so a front end can't test a token before it asks for the password.
+- A token lasts an hour, as long as the limit's window, so a stranger who uses up the three leaves the owner one that works.
 - A new password needs at least 8 characters, and can't be one of the most common. `ERR bad_password` is only sent for a good token, and doesn't spend it.
 - A wrong token doesn't void the right one, and nor does a throttled request.
 - At most three requests for an account are acted on in any hour, even if their mail can't be sent. A restart clears that count, but not the count of tokens.
 - A token is issued, and its hour starts, just as the relay is about to take its mail. Until then the old token works.
 - A mail that fails is tried again for an hour, with a new token each time. A try that fails after its token was issued counts as one of the three, so a crash can lead to a second mail. If the relay hangs up without saying whether it took a mail, the next try is five minutes later. The tries end once the account has had its three.
+- A mail that the relay refuses at its very end counts as a token, and voids the old one. So a relay that loses or refuses three in a row, over ten minutes, leaves the owner with no token for the rest of the hour, and the request is dropped.
+- A token's hour goes by the machine's clock. One that's issued while the clock is a day fast is refused once the clock is put right, and then works for an hour the next day.
 - If the clock is set back to before a token was issued, the token is refused until the clock catches up. If it's set back by under a minute, new mail waits for it to catch up.
 - After five wrong passwords for an address, whether or not it has an account, its logins get `ERR unavailable` for a short while. All of a front end's users count as one client.
-- A request that has to queue for 2 seconds gets `ERR unavailable`. So a flood of wrong passwords delays all replies by about that long. A stalled disk can delay them for longer.
+- The order of replies is kept for the whole server, so one slow request delays everyone's. A request that has to queue for 2 seconds gets `ERR unavailable`. So a flood of wrong passwords delays all replies by about that long. A stalled disk can delay them for longer.
+- A request that's sent before the last one on its connection is answered has only arrived once that reply has left. So another connection's later request can overtake it, a connection gets ten replies a second at most, and a shutdown can leave the rest of a long batch unanswered.
+- Differences in timing are hidden only as far as holding each reply for 100 ms hides them. Mailing can still move other replies a little, and a stranger can overload the server to get past the hold, as README.md describes.
 - While 100,000 reset requests are waiting to be looked up, any other gets `ERR unavailable`.
 - The server closes a connection with no reply if a line is too long, if a line takes 30 seconds to arrive, if the client is idle for 5 minutes, if its unread replies block it for a minute, or if its first line looks like an HTTP request, as `LOGIN address HTTP/1.1` does.
 - The server won't start with `SMTP=log`, which would put tokens in the log.
