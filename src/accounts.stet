@@ -1,5 +1,6 @@
 // One account, and the rules for changing it. Other modules can't write its fields.
 import server/store
+import ./notices { Notice }
 import ./tokens { Digest }
 
 pub const max_tokens_per_window = 3
@@ -15,6 +16,7 @@ pub type Account {
   pub readonly token: IssuedToken? = none,
   // These are saved with the account, so that a restart doesn't lift its limit.
   pub readonly issue_times: List<Moment> = [],
+  pub readonly notices: List<Notice> = [],  // These are yet to be mailed, oldest first.
 }
 
 pub Account is store.Row, Equal
@@ -69,10 +71,14 @@ pub fn Account.redeem(edit self, digest: Digest, now: Moment, take password_hash
   claim result == (old self).accepts(digest, now)
   claim if result { @token is none and @password_hash == password_hash } else { self == old self }
   claim @issue_times == old @issue_times
+  claim if result {
+    @notices == old @notices + [Notice { event: :password_changed, at: now }]
+  }
 
   if not @accepts(digest, now) { return false }
   @token = none
   @password_hash = password_hash
+  @notices.push(Notice { event: :password_changed, at: now })
   true
 }
 
@@ -84,6 +90,15 @@ pub fn Account.forget_token(edit self) {
   claim self == Account { ..old self, token: none }
 
   @token = none
+}
+
+// ## Notices
+
+pub fn Account.forget_oldest_notice(edit self) {
+  require not @notices.is_empty()
+  claim self == Account { ..old self, notices: (old @notices)[1..] }
+
+  _ = @notices.remove(0)
 }
 
 // ## Rules about several calls

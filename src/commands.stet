@@ -10,6 +10,7 @@ import server/rate
 import server/rules
 import server/saved_state
 import ./address { Address }
+import ./outbox
 import ./protocol { Reply, Request }
 import ./resets
 import ./state { database, State }
@@ -137,7 +138,9 @@ fn confirm(address: Address, digest: Digest, password: Str) -> Reply {
 
   // The token may have been used, replaced or outlived meanwhile, so this checks it again.
   was_redeemed = database.change(rules.no_caller(), (state, tx) => {
-    state.redeem(address, digest, tx.now, hash)
+    if not state.redeem(address, digest, tx.now, hash) { return false }
+    outbox.schedule(edit tx, address)
+    true
   })
 
   if was_redeemed { :ok } else { :bad_token }

@@ -12,6 +12,7 @@ import server/saved_state
 import ./accounts { Account }
 import ./commands
 import ./order { Order }
+import ./outbox
 import ./resets
 import ./state { database }
 import ./talk
@@ -27,7 +28,12 @@ claim never uses Account.redeem except [commands.confirm]
 claim never uses account.MemoryLoginCache.new except [commands.log_in]
 
 // Only these use the network, and their own claims say what they send.
-claim never uses network except [listener.serve, talk.handle_connection, Mailer.send_new_token]
+claim never uses network except [
+  listener.serve,
+  talk.handle_connection,
+  Mailer.send_new_token,
+  Mailer.send_notice,
+]
 
 data Options is cli.Cli {
   listen: net.Address,  // where clients connect
@@ -49,7 +55,11 @@ fn main() {
         connection => talk.handle_connection(edit connection, staff_keys),
         talk.send_goodbye,
         background: () => {
-          _ = tasks.all(() => resets.run_queues(mailer), state.forget_expired_tokens)
+          _ = tasks.all(
+            () => resets.run_queues(mailer),
+            () => outbox.run(mailer),
+            state.forget_expired_tokens,
+          )
         },
       )
       if not has_listened { tasks.quit(1) }

@@ -15,6 +15,8 @@ const ann = "ann@example.com"
 const bo = "bo@example.com"
 const nobody = "nobody@example.com"
 
+const changed = "Your password was changed"
+
 fn settings() -> List<Text> {
   [
     "--listen",
@@ -49,9 +51,22 @@ fn reset(address: Str) {
   wait(1s)
 }
 
-// Returns every token that the relay's double has taken for this address, oldest first.
+// Returns every mail that the relay's double has taken for this address, oldest first.
+fn mails_sent(address: Str) -> List<scenarios.OutgoingCall> {
+  scenarios.Checkpoint {}.outgoing_calls("MAIL {address}")
+}
+
+fn is_notice(mail: scenarios.OutgoingCall) -> Bool {
+  mail.header("subject") != "Reset your password"
+}
+
+// Returns the notices' subjects.
+fn notices_sent(address: Str) -> List<Text> {
+  mails_sent(address).filter(is_notice).map(mail => mail.header("subject"))
+}
+
 fn tokens_sent(address: Str) -> List<Text> {
-  scenarios.Checkpoint {}.outgoing_calls("MAIL {address}").map(mail => {
+  mails_sent(address).filter(mail => not is_notice(mail)).map(mail => {
     token = mail.body.lines().filter_map(line => line.strip_prefix("Token: ")).first()
     Text(token else panic("the mail has no token"))
   })
@@ -469,6 +484,26 @@ test "a token goes only to its owner's mail, and neither it nor a password is lo
   })
 }
 
+// ## Notices
+
+test "the owner is told when a CONFIRM sets her password, and not when it's refused" {
+  with_accounts(() => {
+    token = new_token(ann)
+    expect confirm(ann, "guess") == "ERR bad_token" and confirm(ann, token, "short") != "OK"
+    wait(1m)
+    expect notices_sent(ann).is_empty()
+
+    expect confirm(ann, token) == "OK" and confirm(ann, token) == "ERR bad_token"
+    wait(1m)
+    expect notices_sent(ann) == [changed] and mails_sent(bo).is_empty()
+
+    // It's a change even if she picks the same password, and a notice isn't one of her three.
+    for _ in 0..2 { expect confirm(ann, new_token(ann)) == "OK" }
+    wait(1m)
+    expect notices_sent(ann) == [changed, changed, changed]
+  })
+}
+
 // ## What a stranger can learn
 
 type Standing = no_account | no_password | has_password_and_token | throttled | logged_in
@@ -739,7 +774,7 @@ test "whatever fails, an accepted request gets a token that works, and the limit
   })
 }
 
-test "whatever fails, a token is spent exactly when its password is set" {
+test "whatever fails, a token is spent and a notice sent exactly when the password is set" {
   with_accounts(() => {
     token = new_token(ann)
     reply = simulate(() => send("first", "CONFIRM {ann} {token} the first password"))
@@ -748,6 +783,9 @@ test "whatever fails, a token is spent exactly when its password is set" {
     scenarios.close("front end")
     was_set = log_in(ann, "the first password") == "OK"
     expect was_set or reply != "OK"
+    wait(20m, jumps: 10)
+    expect notices_sent(ann).has(changed) == was_set
+    scenarios.close("front end")
     expect confirm(ann, token) == if was_set { "ERR bad_token" } else { "OK" }
   })
 }

@@ -7,6 +7,7 @@ import server/saved_state
 import server/store
 import ./accounts { Account }
 import ./address { Address }
+import ./notices { Notice }
 import ./tokens { Digest }
 
 pub data AccountIndexes { token_expiry: store.Due }
@@ -48,6 +49,13 @@ pub State is saved_state.Stored {
     kept_count =
       tx.keeps_rule("every token is counted against its account's limit", tokens_are_counted)
     proved require kept_count
+
+    owners_are_told = after.accounts.all_changes(before.accounts, (_, was, account) => {
+      keeps_notices(was else Account(), account else Account(), now)
+    })
+
+    kept_notices = tx.keeps_rule("a notice is queued just when its event happens", owners_are_told)
+    proved require kept_notices
   }
 }
 
@@ -69,6 +77,21 @@ fn keeps_token_count(was: Account?, account: Account?, now: Moment) -> Bool {
   }
 
   after.token is some(token) and before.issue(token.digest, now) and before == after
+}
+
+// An event's notice joins the back of the account's line. Otherwise the line can only lose its
+// first.
+fn keeps_notices(was: Account, account: Account, now: Moment) -> Bool {
+  if event_between(was, account) is some(event) {
+    return account.notices == was.notices + [Notice { event, at: now }]
+  }
+
+  account.notices == was.notices
+    or (not was.notices.is_empty() and account.notices == was.notices[1..])
+}
+
+fn event_between(was: Account, account: Account) -> notices.Event? {
+  if account.password_hash != was.password_hash { :password_changed } else { none }
 }
 
 // Makes a change to the queues of jobs. `change` isn't shown the accounts, and this function is
@@ -157,6 +180,18 @@ pub fn State.password_hash(self, address: Address) -> Text? {
   claim result == @accounts.row(address)?.password_hash
 
   (try @accounts.get(address)).password_hash
+}
+
+pub fn State.oldest_notice(self, address: Address) -> Notice? {
+  claim result == if @accounts.row(address) is some(own) { own.notices.first() } else { none }
+
+  (try @accounts.get(address)).notices.first()
+}
+
+pub fn State.forget_oldest_notice(edit self, address: Address) {
+  claim @accounts.differs_only_at(old @accounts, address)
+
+  _ = @accounts.update(address, account => account.forget_oldest_notice())
 }
 
 // Runs until the server stops. An expired token is refused anyway, but once it's forgotten, setting

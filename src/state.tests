@@ -25,6 +25,14 @@ test "a password can't be set without the account's own token" {
   })
 }
 
+test "a notice can't be left out or misdated" {
+  expect not is_allowed(state => { _ = state.redeem(ann, digest, noon + 1m, "hash") })
+  expect not is_allowed(state => {
+    _ = state.redeem(ann, digest, noon, "hash")
+    state.forget_oldest_notice(ann)
+  })
+}
+
 test "an account's count of tokens can't be cleared or got around" {
   expect is_allowed(state => { _ = state.issue(bo, digest, noon) })
   expect not is_allowed(state => state.accounts.put(ann, Account()))

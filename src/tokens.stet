@@ -8,6 +8,7 @@ import smtp
 import server/jobs
 import server/mail
 import ./address { Address }
+import ./notices { Notice }
 import ./state
 
 const random_bytes = 16
@@ -84,6 +85,24 @@ pub fn Mailer.send_new_token(self, to: Address) {
     :outcome_unknown(e) => :retry(error.with_retry_after(e, wait_after_lost_mail))
     else => verdict
   })
+}
+
+// Makes one try at mailing a notice. It returns once there's no need for another, because the relay
+// has taken the mail or refused it for good.
+pub fn Mailer.send_notice(self, to: Address, notice: Notice) {
+  message = smtp.Mail {
+    sender: @sender.mailbox(),
+    to: [to.mailbox()],
+    subject: notice.event.subject,
+    text: notice.text(to),
+  }
+
+  match mail.send(@relay, message, mail.Options { command_timeout: 20s }) {
+    :rejected(receipt) => {
+      Log.line("dropped a notice to {to}, refused with {receipt.code}: {notice.event.subject}")
+    }
+    sent => jobs.require_sent(mail.verdict(sent))
+  }
 }
 
 test "each token is new, and only its own text has its digest" {

@@ -11,6 +11,7 @@ PORT = int(os.environ["PORT"])
 STAFF_KEY = "0f1e2d3c4b5a69788796a5b4c3d2e1f0"
 
 tokens = {}  # Each recipient's tokens, oldest first.
+notices = {}  # The subjects of each recipient's notices, oldest first.
 
 
 async def relay(reader, writer):
@@ -21,7 +22,7 @@ async def relay(reader, writer):
 
 
 async def take_mails(reader, writer):
-    """Plays the mail relay. It rejects mail to spam@, with a reply that quotes the token."""
+    """Plays the mail relay. It rejects tokens to spam@, with a reply that quotes the token."""
     writer.write(b"220 relay\r\n")
     while line := (await reader.readline()).decode():
         reply = "250 ok"
@@ -30,10 +31,14 @@ async def take_mails(reader, writer):
         elif line.startswith("DATA"):
             writer.write(b"354 go on\r\n")
             mail = (await reader.readuntil(b"\r\n.\r\n")).decode()
-            token = re.search("Token: ([0-9a-f]{32})", mail)[1]
-            tokens.setdefault(recipient, []).append(token)
-            if recipient.startswith("spam@"):
-                reply = f"550 5.7.1 {token} looks like spam"
+            subject = re.search("Subject: (.*)\r", mail)[1]
+            if subject == "Reset your password":
+                token = re.search("Token: ([0-9a-f]{32})", mail)[1]
+                tokens.setdefault(recipient, []).append(token)
+                if recipient.startswith("spam@"):
+                    reply = f"550 5.7.1 {token} looks like spam"
+            else:
+                notices.setdefault(recipient, []).append(subject)
         writer.write(f"{reply}\r\n".encode())
 
 
