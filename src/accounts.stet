@@ -12,12 +12,15 @@ pub const token_lifetime = 1h
 pub data IssuedToken { digest: Digest, issued_at: Moment }
 
 pub type Account {
-  pub readonly password_hash: Text? = none,  // This is none until the first reset.
+  pub readonly password_hash: Text? = none,  // This is none until a reset, and again after a lock.
   pub readonly token: IssuedToken? = none,
   // These are saved with the account, so that a restart doesn't lift its limit.
   pub readonly issue_times: List<Moment> = [],
   pub readonly notices: List<Notice> = [],  // These are yet to be mailed, oldest first.
+  pub readonly is_locked: Bool = false,
 }
+  // A locked account has nothing to log in with, and nothing to set a password with.
+  claim if @is_locked { @password_hash is none and @token is none }
 
 pub Account is store.Row, Equal
 
@@ -41,13 +44,19 @@ pub fn Account.is_throttled(self, now: Moment) -> Bool {
   @recent_issue_times(now).size >= max_tokens_per_window
 }
 
-// Makes this the account's only token, or returns false if the account is throttled.
+pub fn Account.can_issue(self, now: Moment) -> Bool {
+  claim result == (not @is_locked and not @is_throttled(now))
+
+  not @is_locked and not @is_throttled(now)
+}
+
+// Makes this the account's only token, or returns false if the account is locked or throttled.
 pub fn Account.issue(edit self, digest: Digest, now: Moment) -> Bool {
-  claim result == not (old self).is_throttled(now)
+  claim result == (old self).can_issue(now)
   claim if result { @token == IssuedToken { digest, issued_at: now } } else { self == old self }
   claim @password_hash == old @password_hash
 
-  if @is_throttled(now) { return false }
+  if not @can_issue(now) { return false }
   @issue_times = @recent_issue_times(now) + [now]
   @token = IssuedToken { digest, issued_at: now }
   true
@@ -90,6 +99,27 @@ pub fn Account.forget_token(edit self) {
   claim self == Account { ..old self, token: none }
 
   @token = none
+}
+
+// ## Locking
+
+// Locks or unlocks the account, unless it's already that way.
+pub fn Account.set_locked(edit self, is_locked: Bool, now: Moment) {
+  claim @is_locked == is_locked and @issue_times == old @issue_times
+  claim if old @is_locked == is_locked {
+    self == old self
+  } else {
+    @password_hash is none
+      and @token is none
+      and @notices
+        == old @notices + [Notice { event: if is_locked { :locked } else { :unlocked }, at: now }]
+  }
+
+  if @is_locked == is_locked { return }
+  @password_hash = none
+  @token = none
+  @is_locked = is_locked
+  @notices.push(Notice { event: if is_locked { :locked } else { :unlocked }, at: now })
 }
 
 // ## Notices

@@ -33,17 +33,18 @@ test "a clock that's set back a little doesn't lift the limit, and one that was 
 
 type Minutes = Int where 0 <= it <= 61
 type Age = Int where 0 <= it <= 2  // Which token to offer, counting back from the newest.
-type Step = wait(Minutes) | request | offer(Age)
+type Step = wait(Minutes) | request | offer(Age) | set_locked(Bool)
 
-test "an account agrees with a plain history of its tokens" (steps: List<Step>) {
+test "an account agrees with a plain history of its tokens, locks and notices" (steps: List<Step>) {
   var account = Account(), minute = 0
   var minutes_sent = List<Int>(), used = Set<Int>(), password: Text? = none
+  var is_locked = false, events = List<(Text, Moment)>()
   for step in steps {
     now = noon + 1m * minute
     match step {
       :wait(minutes) => minute += minutes
       :request => {
-        is_allowed = minutes_sent.count(sent => minute - sent < 60) < 3
+        is_allowed = not is_locked and minutes_sent.count(sent => minute - sent < 60) < 3
         expect account.issue(token_number(minutes_sent.size), now) == is_allowed
         if is_allowed { minutes_sent.push(minute) }
       }
@@ -55,10 +56,23 @@ test "an account agrees with a plain history of its tokens" (steps: List<Step>) 
         if works {
           used.add(number)
           password = "hash {number}"
+          events.push(("Your password was changed", now))
         }
+      }
+      :set_locked(wanted) => {
+        account.set_locked(wanted, now)
+        if wanted and not is_locked {
+          used.extend(List.filled_by(minutes_sent.size, number => number))
+          password = none
+          events.push(("Your account was locked", now))
+        }
+
+        if is_locked and not wanted { events.push(("Your account was unlocked", now)) }
+        is_locked = wanted
       }
     }
 
     expect account.password_hash == password
+    expect account.notices.map(notice => (Text(notice.event.subject), notice.at)) == events
   }
 }

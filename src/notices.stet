@@ -4,6 +4,8 @@ import ./address { Address }
 
 pub table Event    | subject: Str                | advice: Str {
   password_changed | "Your password was changed" | "If that wasn't you, contact support."
+  locked           | "Your account was locked"   | "Please contact support."
+  unlocked         | "Your account was unlocked" | "It has no password now, so please ask for a reset."
 }
 
 // It has no room for a token, a password or a key.

@@ -33,11 +33,13 @@ pub State is saved_state.Stored {
   fn rules(before: State, after: State, edit tx: saved_state.Tx) {
     now: Moment = tx.now
     passwords_need_tokens = after.accounts.all_changes(before.accounts, (_, was, account) => {
-      account?.password_hash == was?.password_hash or was_token_spent(was, account, now)
+      account?.password_hash == was?.password_hash
+        or was_token_spent(was, account, now)
+        or (account is some(locked) and locked.is_locked and locked.password_hash is none)
     })
 
     kept_passwords = tx.keeps_rule(
-      "a password changes only when its account's token is spent",
+      "a password changes only when its account's token is spent, or a lock takes it away",
       passwords_need_tokens,
     )
     proved require kept_passwords
@@ -91,6 +93,10 @@ fn keeps_notices(was: Account, account: Account, now: Moment) -> Bool {
 }
 
 fn event_between(was: Account, account: Account) -> notices.Event? {
+  if account.is_locked != was.is_locked {
+    return if account.is_locked { :locked } else { :unlocked }
+  }
+
   if account.password_hash != was.password_hash { :password_changed } else { none }
 }
 
@@ -118,13 +124,21 @@ pub fn State.add_account(edit self, address: Address) {
   @accounts.put(address, @accounts.get(address) else Account())
 }
 
-pub fn State.can_issue(self, address: Address, now: Moment) -> Bool {
-  claim result == (@accounts.row(address) is some(own) and not own.is_throttled(now))
+// Does nothing if there's no such account.
+pub fn State.set_locked(edit self, address: Address, is_locked: Bool, now: Moment) {
+  claim @accounts.row(address)?.is_locked == (old @accounts.row(address)).map(_ => is_locked)
+  claim @accounts.differs_only_at(old @accounts, address)
 
-  @accounts.get(address) is some(account) and not account.is_throttled(now)
+  _ = @accounts.update(address, account => account.set_locked(is_locked, now))
 }
 
-// Returns false if there's no such account, or it's throttled.
+pub fn State.can_issue(self, address: Address, now: Moment) -> Bool {
+  claim result == (@accounts.row(address) is some(own) and own.can_issue(now))
+
+  @accounts.get(address) is some(account) and account.can_issue(now)
+}
+
+// Returns false if there's no such account, or it's locked or throttled.
 pub fn State.issue(edit self, address: Address, digest: Digest, now: Moment) -> Bool {
   claim result == (old self).can_issue(address, now)
   claim if result { @accepts(address, digest, now) }

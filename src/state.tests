@@ -10,7 +10,10 @@ fn is_allowed(make_edit: fn(edit State)) -> Bool {
   var before = State {}
   for address in [ann, bo] { before.add_account(address) }
   for _ in 0..3 { expect before.issue(ann, digest, noon) }
+  is_allowed_after(before, make_edit)
+}
 
+fn is_allowed_after(before: State, make_edit: fn(edit State)) -> Bool {
   var after = copy before, tx = saved_state.fake_tx("", noon)
   make_edit(edit after)
   saved_state.run_rules(before, after, edit tx)
@@ -38,4 +41,14 @@ test "an account's count of tokens can't be cleared or got around" {
   expect not is_allowed(state => state.accounts.put(ann, Account()))
   expect not is_allowed(state => state.accounts.remove(ann))
   expect not is_allowed(state => { _ = state.issue(ann, digest, noon + 1h) })
+}
+
+test "a lock may take a password away, but nothing else may" {
+  var before = State {}
+  before.add_account(ann)
+  expect before.issue(ann, digest, noon) and before.redeem(ann, digest, noon, "hash")
+  expect is_allowed_after(before, state => state.set_locked(ann, true, noon))
+  expect not is_allowed_after(before, state => {
+    for is_locked in [true, false] { state.set_locked(ann, is_locked, noon) }
+  })
 }
