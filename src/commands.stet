@@ -53,11 +53,27 @@ pub fn run(request: Request, client: net.Conn, staff_keys: config.Tokens) -> Rep
     }
   }
 
+  claim if request is :set_locked(address, key, is_locked) {
+    if succeeds {
+      set_locked(address, is_locked, key) returned result
+    } else {
+      set_locked(address, is_locked, key) failed _
+    }
+  }
+
   // Only the commands below can reach the store.
-  claim never uses saved_state.Store except [add_account, resets.request, confirm, log_in]
+  claim never uses saved_state.Store except [
+    add_account,
+    set_locked,
+    resets.request,
+    confirm,
+    log_in,
+  ]
 
   match request {
     :add(address, staff_key) => add_account(address, staff_key, client, staff_keys)
+    :set_locked(address, staff_key, is_locked) =>
+      set_locked(address, is_locked, staff_key, client, staff_keys)
     :reset(address) => {
       resets.request(address)
       :ok
@@ -85,10 +101,7 @@ fn add_account(address: Address, key: Str, client: net.Conn, staff_keys: config.
 
   match auth_throttle.verify_token_text(client, key, staff_keys) {
     :valid(_) => {
-      // A store that's short of memory still takes a change that adds nothing, which would show
-      // that the account exists. This refuses every address a little before that.
-      if not config.has_memory_for_growth() { fail error.unavailable("memory is nearly full") }
-
+      require_memory()
       database.change(rules.no_caller(), (state, _) => {
         claim succeeds and State.add_account(address: address) called
 
@@ -100,6 +113,43 @@ fn add_account(address: Address, key: Str, client: net.Conn, staff_keys: config.
     :invalid => :denied
     :try_later => :unavailable
   }
+}
+
+// Carries out LOCK or UNLOCK.
+fn set_locked(
+  address: Address,
+  is_locked: Bool,
+  key: Str,
+  client: net.Conn,
+  staff_keys: config.Tokens,
+) -> Reply {
+  match auth_throttle.verify_token_text(client, key, staff_keys) {
+    :valid(staff_name) => {
+      require_memory()
+      database.change(rules.no_caller(), (state, tx) => {
+        state.set_locked(address, is_locked, tx.now)
+
+        // Every address gets a job. If nothing were written for some, a full or slow disk would
+        // show which.
+        outbox.schedule(edit tx, address)
+      })
+
+      log_lock(address, is_locked, staff_name)
+      :ok
+    }
+    :invalid => :denied
+    :try_later => :unavailable
+  }
+}
+
+fn log_lock(address: Address, is_locked: Bool, staff_name: Str) {
+  Log.line("staff command: {if is_locked { "LOCK" } else { "UNLOCK" }} {address} by {staff_name}")
+}
+
+// A store that's short of memory still takes a change that adds nothing, which would show what the
+// account holds. This refuses every address a little before that.
+fn require_memory() {
+  if not config.has_memory_for_growth() { fail error.unavailable("memory is nearly full") }
 }
 
 fn confirm(address: Address, digest: Digest, password: Str) -> Reply {

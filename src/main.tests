@@ -16,6 +16,8 @@ const bo = "bo@example.com"
 const nobody = "nobody@example.com"
 
 const changed = "Your password was changed"
+const locked = "Your account was locked"
+const unlocked = "Your account was unlocked"
 
 fn settings() -> List<Text> {
   [
@@ -36,6 +38,10 @@ fn send(connection: Str, request: Str) -> Text {
 }
 
 fn add(address: Str) -> Text { send("staff", "ADD {address} {staff_key}") }
+
+fn lock(address: Str) -> Text { send("staff", "LOCK {address} {staff_key}") }
+
+fn unlock(address: Str) -> Text { send("staff", "UNLOCK {address} {staff_key}") }
 
 // Runs `scenario` on a server where Ann and Bo have accounts.
 fn with_accounts(scenario: fn()) {
@@ -105,7 +111,12 @@ test "staff add an account once, however it's spelled, and it's kept" {
 
 test "a wrong staff key or an unknown command ends the connection, and later lines aren't run" {
   with_server(() => {
-    (line, refusal) = each(("ADD {ann} guess", "ERR denied\n"), ("HELLO", "ERR unknown\n"))
+    (line, refusal) = each(
+      ("ADD {ann} guess", "ERR denied\n"),
+      ("LOCK {ann} guess", "ERR denied\n"),
+      ("UNLOCK {ann} guess", "ERR denied\n"),
+      ("HELLO", "ERR unknown\n"),
+    )
     reply = write_bytes("stranger", "{line}\nADD {ann} {staff_key}\n", 1s)
     expect reply.bytes() == refusal and reply.is_closed()
     expect stored_rows("accounts").is_empty()
@@ -114,11 +125,12 @@ test "a wrong staff key or an unknown command ends the connection, and later lin
 
 test "a connection carries on after a malformed request" {
   with_server(() => {
-    for line in ["ADD", "ADD {ann}", "ADD ann {staff_key}"] {
+    command: Text = each("ADD", "LOCK", "UNLOCK")
+    for line in [command, "{command} {ann}", "{command} ann {staff_key}"] {
       expect send("staff", line) == "ERR malformed"
     }
 
-    expect send("staff", "add {ann} {staff_key}\r") == "OK"
+    expect send("staff", "{command.lower_ascii()} {ann} {staff_key}\r") == "OK"
   })
 }
 
@@ -164,6 +176,7 @@ test "a flood of any request adds only a few lines to the log, whoever writes th
       ("LOGIN", " guess"),
       ("ADD", " guess"),
       ("ADD", " {staff_key}"),
+      ("LOCK", " guess"),
       ("RESET", ""),
       ("RESET", " extra"),
       ("CONFIRM", " guess a new password"),
@@ -481,6 +494,157 @@ test "a token goes only to its owner's mail, and neither it nor a password is lo
     expect since.places_reached(token) == [:mail(ann)] and not since.output().contains(token)
     expect since.places_reached("a new password").is_empty()
     for text in [token, "a new password"] { expect scenarios.count_writes_containing(text) == 0 }
+  })
+}
+
+// ## Locking
+
+const first_password = "correct horse battery"
+
+// Runs `scenario` just after Ann has used her first token, and been told so.
+fn with_password(scenario: fn()) {
+  with_server(() => {
+    expect add(ann) == "OK" and confirm(ann, new_token(ann), first_password) == "OK"
+    wait(1s)
+    expect notices_sent(ann) == [changed]
+    scenario()
+  })
+}
+
+// Kills the server and starts it again, with new connections.
+fn crash(open_connections: [Text]) {
+  kill()
+  start([])
+  for connection in open_connections { scenarios.close(connection) }
+}
+
+fn old_secrets_are_dead(token: Str) -> Bool {
+  log_in(ann, first_password) == "ERR bad_login"
+    and confirm(ann, token, "a brand new password") == "ERR bad_token"
+}
+
+test "a lock ends the password and the token for good, and after UNLOCK the owner resets as usual" {
+  with_password(() => {
+    second = new_token(ann)
+    since = checkpoint()
+    expect send("staff", "lock Ann@Example.com {staff_key}") == "OK"
+    wait(1s)
+    expect notices_sent(ann) == [changed, locked]
+    expect since.log_lines() is [line] and line.ends_with(`LOCK "ann@example.com" by sam`)
+    expect old_secrets_are_dead(second)
+
+    for _ in 0..3 { reset(ann) }
+    expect lock(ann) == "OK" and add(ann) == "OK"
+    wait(1m)
+    expect since.outgoing_calls("MAIL").size == 1
+    crash(["staff", "front end"])
+    expect old_secrets_are_dead(second)
+
+    expect unlock(ann) == "OK" and old_secrets_are_dead(second)
+    expect notices_sent(ann) == [changed, locked, unlocked]
+    expect confirm(ann, new_token(ann), "a brand new password") == "OK"
+    expect log_in(ann, "a brand new password") == "OK"
+
+    expect lock(ann) == "OK" and unlock(ann) == "OK"
+    reset(ann)
+    wait(1m)
+    expect notices_sent(ann) == [changed, locked, unlocked, changed, locked, unlocked]
+    expect tokens_sent(ann).size == 3
+    expect since.places_reached(staff_key).is_empty()
+  })
+}
+
+test "neither time nor a power cut lifts a lock" {
+  with_password(() => {
+    expect lock(ann) == "OK"
+    restart()
+    wait(24h * 40, jumps: 10)
+    reset(ann)
+    expect tokens_sent(ann).size == 1 and log_in(ann, first_password) == "ERR bad_login"
+  })
+}
+
+test "LOCK and UNLOCK of an unknown address are logged, and leave no mark" {
+  with_password(() => {
+    command = each("LOCK", "UNLOCK")
+    since = checkpoint()
+    expect send("staff", "{command} {bo} {staff_key}") == "OK"
+    wait(1m)
+    expect since.log_lines() is [line] and line.ends_with(" {command} \"{bo}\" by sam")
+    expect since.outgoing_calls("MAIL").is_empty()
+    expect not stored_rows().any(row => row.key.contains(bo) or row.value.contains(bo))
+
+    expect add(bo) == "OK" and confirm(bo, new_token(bo)) == "OK"
+    expect log_in(bo, "a new password") == "OK" and notices_sent(bo) == [changed]
+  })
+}
+
+test "a refused LOCK, or UNLOCK of an account that isn't locked, changes and mails nothing" {
+  with_password(() => {
+    token = new_token(ann)
+    since = checkpoint()
+    expect send("staff", "LOCK {ann}") == "ERR malformed"
+    reply = write_bytes("staff", "LOCK {ann} wrong\n", 1s)
+    expect reply.bytes() == "ERR denied\n" and reply.is_closed()
+    expect not since.was_logged("LOCK")
+    expect unlock(ann) == "OK" and confirm(ann, token, "short") == "ERR bad_password"
+    wait(1m)
+    expect since.outgoing_calls("MAIL").is_empty()
+    expect log_in(ann, first_password) == "OK" and confirm(ann, token) == "OK"
+  })
+}
+
+test "every OK to staff is logged, however many come at once" {
+  with_accounts(() => {
+    since = checkpoint()
+    sockets = send_all(List.filled_by(300, i => "LOCK user{i}@example.com {staff_key}"))
+    for socket in sockets { expect next_reply(socket) == "OK\n" }
+    wait(1m)
+    expect since.log_lines().size == 300 and Set.of(since.log_lines()).size == 300
+  })
+}
+
+test "a crash just after an OK doesn't lose its line in the log" {
+  with_accounts(() => {
+    since = checkpoint()
+    [socket] = send_all(["LOCK {ann} {staff_key}"]) else panic("there's a socket for each request")
+    expect next_reply(socket) == "OK\n"
+    kill()
+    expect since.was_logged("by sam")
+  })
+}
+
+test "a request that was waiting when the account was locked gets no token" {
+  with_password(() => {
+    set_peer("relay", :down)
+    expect send("front end", "RESET {ann}") == "OK" and lock(ann) == "OK"
+    wait(5m)
+    set_peer("relay", :ok)
+    wait(20m, jumps: 20)
+    expect notices_sent(ann) == [changed, locked] and tokens_sent(ann).size == 1
+  })
+}
+
+test "whichever wins a race with LOCK, no password or token outlives it" {
+  with_password(() => {
+    token = new_token(ann)
+    requests: List<Text> = [
+      "CONFIRM {ann} {token} the thief's password",
+      "RESET {ann}",
+      "LOCK {ann} {staff_key}",
+    ]
+    replies = simulate(only: [], () => tasks.map_index(3, i => send("client-{i}", requests[i])))
+    wait(10m, jumps: 10)
+    expect replies[2] == "OK"
+    expect notices_sent(ann)[1..] == if replies[0] == "OK" { [changed, locked] } else { [locked] }
+
+    for connection in ["staff", "front end"] { scenarios.close(connection) }
+    tokens = tokens_sent(ann)
+    for _ in 0..2 {
+      expect log_in(ann, "the thief's password") == "ERR bad_login"
+      for sent in tokens { expect confirm(ann, sent) == "ERR bad_token" }
+      expect unlock(ann) == "OK"
+    }
   })
 }
 

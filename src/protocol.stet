@@ -6,6 +6,7 @@ pub const max_line_size = 4_096
 
 pub type Request =
   | add(address: Address, staff_key: Text)
+  | set_locked(address: Address, staff_key: Text, is_locked: Bool)
   | reset(address: Address)
   | confirm(address: Address, token: Token, password: Text)
   | login(address: Address, password: Text)
@@ -31,6 +32,8 @@ pub fn parse(line: [u8]) -> Request fails Reply {
       (address, staff_key) = split_word(arguments)
       :add(parse_address(address), parse_text(staff_key))
     }
+    "LOCK" => parse_lock(arguments, is_locked: true)
+    "UNLOCK" => parse_lock(arguments, is_locked: false)
     "RESET" => :reset(parse_address(arguments))
     "CONFIRM" => {
       (address, after_address) = split_word(arguments)
@@ -43,6 +46,11 @@ pub fn parse(line: [u8]) -> Request fails Reply {
     }
     else => fail Reply.unknown
   }
+}
+
+fn parse_lock(arguments: [u8], is_locked: Bool) -> Request {
+  (address, staff_key) = split_word(arguments)
+  :set_locked(parse_address(address), parse_text(staff_key), is_locked)
 }
 
 // Returns the first word, and all that follows the space after it.
