@@ -625,6 +625,46 @@ test "a request that was waiting when the account was locked gets no token" {
   })
 }
 
+test "requests that are dropped because of a lock don't count against the three" {
+  with_password(() => {
+    set_peer("relay", :down)
+    for _ in 0..each(1, 2, 4) { reset(ann) }
+    expect lock(ann) == "OK"
+    for _ in 0..3 { reset(ann) }
+    set_peer("relay", :ok)
+    wait(20m, jumps: 20)
+    for connection in ["staff", "front end"] { scenarios.close(connection) }
+
+    expect unlock(ann) == "OK" and tokens_sent(ann).size == 1
+    for _ in 0..3 { reset(ann) }
+    expect tokens_sent(ann).size == 3
+
+    // No more was given back than was dropped, which only shows once the saved times are past.
+    move_clock(2h)
+    reset(ann)
+    expect tokens_sent(ann).size == 3
+  })
+}
+
+test "a lock that comes while the relay is taking a token's mail stops that token" {
+  with_password(() => {
+    set_disk_fault(:slow(300ms))
+    gap = 50ms * each(0..16)
+    for socket in send_all(["RESET {ann}", "LOCK {ann} {staff_key}"], gap) {
+      expect next_reply(socket) == "OK\n"
+    }
+
+    set_disk_fault(:ok)
+    wait(20m, jumps: 20)
+    for connection in ["staff", "front end"] { scenarios.close(connection) }
+    expect unlock(ann) == "OK"
+    for token in tokens_sent(ann) { expect confirm(ann, token) == "ERR bad_token" }
+
+    for _ in 0..3 { reset(ann) }
+    expect tokens_sent(ann).size == 3
+  })
+}
+
 test "whichever wins a race with LOCK, no password or token outlives it" {
   with_password(() => {
     token = new_token(ann)

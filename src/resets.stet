@@ -75,5 +75,9 @@ fn admit(address: Address) -> Bool {
 fn mail_token(mailer: Mailer, address: Address) {
   claim before Mailer.send_new_token(_, to) { to == address }
 
-  if database.state().can_issue(address, Clock.now()) { mailer.send_new_token(address) }
+  if database.state().is_locked(address) {
+    Throttle.give_back(address)
+  } else if database.state().can_issue(address, Clock.now()) {
+    mailer.send_new_token(address)
+  }
 }

@@ -132,6 +132,12 @@ pub fn State.set_locked(edit self, address: Address, is_locked: Bool, now: Momen
   _ = @accounts.update(address, account => account.set_locked(is_locked, now))
 }
 
+pub fn State.is_locked(self, address: Address) -> Bool {
+  claim result == (@accounts.row(address) is some(own) and own.is_locked)
+
+  @accounts.get(address) is some(account) and account.is_locked
+}
+
 pub fn State.can_issue(self, address: Address, now: Moment) -> Bool {
   claim result == (@accounts.row(address) is some(own) and own.can_issue(now))
 
