@@ -1,6 +1,7 @@
 #!/usr/bin/env python3
 """Adds accounts until the built server's memory is full, which a simulation can't do, and checks
-that each command still treats an account and an unknown address alike. It takes a minute or two.
+that each command still treats an account, a locked one and an unknown address alike. It takes a
+minute or two.
 """
 import asyncio
 import os
@@ -11,7 +12,12 @@ sys.path.append(str(Path(__file__).parent.parent / "test"))
 from harness import STAFF_KEY, connect, running_server
 
 CLIENTS = [300, 100, 30, 10, 1]
-REQUESTS = [f"ADD {{}} {STAFF_KEY}", "RESET {}", "CONFIRM {} guess a new password", "LOGIN {} guess"]
+REQUESTS = [
+    *(f"{command} {{}} {STAFF_KEY}" for command in ["ADD", "LOCK", "UNLOCK"]),
+    "RESET {}",
+    "CONFIRM {} guess a new password",
+    "LOGIN {} guess",
+]
 
 
 def long_address():
@@ -34,13 +40,15 @@ async def add_until_full():
 async def main():
     os.environ["STET_MEMORY"] = "48M"
     async with running_server():
-        send, known = await connect(), long_address()
-        assert await send(f"ADD {known} {STAFF_KEY}") == "OK"
+        send, known, locked = await connect(), long_address(), long_address()
+        for request in [f"ADD {known}", f"ADD {locked}", f"LOCK {locked}"]:
+            assert await send(f"{request} {STAFF_KEY}") == "OK"
         await add_until_full()
 
         for request in REQUESTS:
-            replies = [await send(request.format(address)) for address in [known, long_address()]]
-            assert replies[0] == replies[1], (request, replies)
+            addresses = [known, locked, long_address()]
+            replies = [await send(request.format(address)) for address in addresses]
+            assert len(set(replies)) == 1, (request, replies)
 
 
 asyncio.run(asyncio.wait_for(main(), 300))

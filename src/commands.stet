@@ -129,7 +129,7 @@ fn set_locked(
       database.change(rules.no_caller(), (state, tx) => {
         state.set_locked(address, is_locked, tx.now)
 
-        // Every address gets a job. If nothing were written for some, a full or slow disk would
+        // This is for every address. If nothing were written for some, a full or slow disk would
         // show which.
         outbox.schedule(edit tx, address)
       })

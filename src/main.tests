@@ -2,6 +2,7 @@
 import net
 import sim
 import tasks
+import time
 import server/jobs
 import server/scenarios {
   checkpoint, kill, move_clock, power_loss, send_sigterm, set_disk_fault, set_peer, start,
@@ -708,14 +709,99 @@ test "the owner is told when a CONFIRM sets her password, and not when it's refu
   })
 }
 
+test "notices outlast an outage and a crash, and come in order with the times of their changes" {
+  with_password(() => {
+    token = new_token(ann)
+    set_peer("relay", :down)
+    expect time.time_of_day(Moment.from_ms(checkpoint().at)).hour == 9
+    expect confirm(ann, token) == "OK"
+    for command in ["LOCK", "UNLOCK"] {
+      wait(5m)
+      expect send(command, "{command} {ann} {staff_key}") == "OK"
+    }
+
+    crash([])
+    wait(each(170m, 24h), jumps: 300)
+    set_peer("relay", :ok)
+    wait(20m, jumps: 20)
+    expect notices_sent(ann) == [changed, changed, locked, unlocked]
+    for i, mail in mails_sent(ann).last_items(3) {
+      expect mail.body.contains(ann) and mail.body.contains("09:{(i * 5).zero_pad(2)} UTC")
+      expect mail.body.contains(
+        ["If that wasn't you, contact support", "contact support", "ask for a reset"][i]
+      )
+    }
+  })
+}
+
+test "however the relay fails for a while, notices follow in order" (seconds: LapseSeconds) {
+  with_accounts(() => {
+    lapse = each<scenarios.PeerResponse>(:drop, :stall, :down, :status(421), :status(451))
+    set_peer("relay", lapse, optional: true)
+    for _ in 0..2 { expect lock(ann) == "OK" and unlock(ann) == "OK" }
+    wait(1s * seconds)
+    set_peer("relay", :ok)
+    wait(30m, jumps: 30)
+
+    // The double also lists the tries that it didn't confirm.
+    var seen = notices_sent(ann)
+    seen.dedup()
+    expect seen == [locked, unlocked, locked, unlocked]
+  })
+}
+
+test "a lost answer leads to one more copy, however many notices wait behind it" {
+  with_accounts(() => {
+    set_peer("relay", :drop)
+    for _ in 0..3 { expect lock(ann) == "OK" and unlock(ann) == "OK" }
+    wait(1m)
+    set_peer("relay", :ok)
+    wait(30m, jumps: 30)
+    expect notices_sent(ann) == [locked, locked, unlocked, locked, unlocked, locked, unlocked]
+  })
+}
+
+test "a notice that's refused for good is dropped and logged, and the next one goes" {
+  with_accounts(() => {
+    code = each(550, 552, 554)
+    since = checkpoint()
+    set_peer("relay", :status(code))
+    expect lock(ann) == "OK"
+    wait(1s)
+    expect since.was_logged("dropped a notice to \"{ann}\", refused with {code}")
+
+    set_peer("relay", :ok)
+    since_refusal = checkpoint()
+    expect unlock(ann) == "OK"
+    wait(1h, jumps: 10)
+    expect since_refusal.outgoing_calls("MAIL").map(mail => mail.header("subject")) == [unlocked]
+  })
+}
+
+// test/run.py has a relay that keeps deferring them while it takes other mail.
+test "a notice that's been deferred for days holds up no token, nor another account's notices" {
+  with_accounts(() => {
+    set_peer("relay", :status(451))
+    expect lock(ann) == "OK" and unlock(ann) == "OK"
+    wait(24h * 4, jumps: 50)
+    scenarios.close("staff")
+    set_peer("relay", :ok)
+    expect confirm(ann, new_token(ann)) == "OK" and lock(bo) == "OK"
+    wait(1s)
+    expect notices_sent(bo) == [locked]
+    wait(30m, jumps: 30)
+    expect notices_sent(ann).last_items(3) == [locked, unlocked, changed]
+  })
+}
+
 // ## What a stranger can learn
 
-type Standing = no_account | no_password | has_password_and_token | throttled | logged_in
+type Standing = no_account | no_password | has_password_and_token | throttled | logged_in | locked
 
 // Gives Ann's address this standing.
 fn set_up(standing: Standing) {
   if standing is not :no_account { expect add(ann) == "OK" }
-  if standing is :has_password_and_token | :logged_in {
+  if standing is :has_password_and_token | :logged_in | :locked {
     expect confirm(ann, new_token(ann)) == "OK"
   }
 
@@ -724,6 +810,7 @@ fn set_up(standing: Standing) {
     :has_password_and_token => reset(ann)
     :throttled => for _ in 0..3 { reset(ann) }
     :logged_in => expect log_in(ann, "a new password") == "OK"
+    :locked => expect lock(ann) == "OK"
   }
 }
 
@@ -732,6 +819,8 @@ type Probe =
   | guess_token
   | guess_passwords
   | add_again
+  | lock
+  | unlock
   | pause
   | fill_disk
   | mend_disk
@@ -750,6 +839,8 @@ fn transcript(standing: Standing, probes: Probes) -> List<Text> {
         :guess_token => seen.push(send_timed("CONFIRM {ann} {"0".repeat(32)} short"))
         :guess_passwords => for i in 0..6 { seen.push(send_timed("LOGIN {ann} guess {i}")) }
         :add_again => seen.push(send_timed("ADD {ann} {staff_key}"))
+        :lock => seen.push(send_timed("LOCK {ann} {staff_key}"))
+        :unlock => seen.push(send_timed("UNLOCK {ann} {staff_key}"))
         :pause => wait(5s)
         :fill_disk => set_disk_fault(:full, optional: true)
         :mend_disk => set_disk_fault(:ok)
@@ -777,8 +868,38 @@ fn send_timed(request: Str) -> Text {
 }
 
 test "no series of probes tells an account from no account" (probes: Probes) {
-  expect transcript(each(:no_password, :has_password_and_token, :throttled, :logged_in), probes)
-    == transcript(:no_account, probes)
+  expect transcript(
+    each(:no_password, :has_password_and_token, :throttled, :logged_in, :locked),
+    probes,
+  ) == transcript(:no_account, probes)
+}
+
+test "a locked account's old password is answered and limited just as a wrong one is" {
+  with_server(() => {
+    set_up(:locked)
+    replies = List.filled_by(6, _ => send_timed("LOGIN {ann} a new password"))
+    expect replies == List.filled(5, Text("ERR bad_login\n")) + ["ERR unavailable\n"]
+  })
+}
+
+// A disk that's out of space frees the store's reserve, which a change that adds nothing could use.
+test "a disk that's full or failing refuses LOCK and UNLOCK for every address" {
+  with_server(() => {
+    set_up(each(:no_account, :has_password_and_token, :locked))
+    wait(1s)
+    match each(none, some(scenarios.DiskFault.full), some(:error)) {
+      some(fault) => set_disk_fault(fault)
+      none => scenarios.main_host().edit_disk(disk => { disk.free_bytes = 0 })
+    }
+
+    since = checkpoint()
+    for _ in 0..3 {
+      expect lock(ann) == "ERR unavailable" and unlock(ann) == "ERR unavailable"
+      wait(5s)
+    }
+
+    expect not since.was_logged("by sam") and since.outgoing_calls("MAIL").is_empty()
+  })
 }
 
 // Sends each request on a connection of its own, `gap` apart, and doesn't wait for the replies.
@@ -827,7 +948,7 @@ fn guesses_in_crowd(standing: Standing, crowd: Size, guesses: Size) -> List<(Tex
 // The sizes aren't drawn, since near a limit two runs can differ by chance. The queue moves in
 // steps of 10 ms, so two of them are allowed for. One more turn in it takes 125 ms.
 test "guesses that queue behind a crowd don't tell an account from no account" {
-  standing = each(:no_password, :has_password_and_token, :throttled, Standing.logged_in)
+  standing = each(:no_password, :has_password_and_token, :throttled, :locked, Standing.logged_in)
   (crowd, guesses) = (each(0, 204, 260), each(3, 8))
   ours = guesses_in_crowd(standing, crowd, guesses)
   theirs = guesses_in_crowd(:no_account, crowd, guesses)
@@ -896,6 +1017,33 @@ test "adding an account waits for a slow disk even if the account exists" {
     socket.add("ADD {each(ann, nobody)} {staff_key}\n".bytes)
     expect next_reply(socket) == "OK\n"
     expect 300ms <= Clock.monotonic() - began <= 305ms
+  })
+}
+
+// Even with no delays, the simulator adds 2 to 4 ms to a slow write, for any command or address.
+test "LOCK and UNLOCK wait for a slow disk even if they change nothing" {
+  sim.set_max_delay(0ms)
+  with_server(() => {
+    set_up(each(:no_account, :has_password_and_token, :locked))
+    wait(1s)
+    set_disk_fault(:slow(300ms))
+    socket = connect()
+    began = Clock.monotonic()
+    socket.add("{each("LOCK", "UNLOCK")} {ann} {staff_key}\n".bytes)
+    expect next_reply(socket) == "OK\n"
+    expect 302ms <= Clock.monotonic() - began <= 304ms
+  })
+}
+
+// A write to this disk takes 20 ms, as above.
+test "the notice that follows LOCK or UNLOCK doesn't slow the next replies" {
+  with_server(() => {
+    set_up(each(:no_account, :has_password_and_token, :locked))
+    wait(1s)
+    set_disk_fault(:slow(20ms))
+    for command in ["LOCK", "UNLOCK", "UNLOCK", "LOCK", "LOCK"] {
+      expect send_timed("{command} {ann} {staff_key}") == "OK\n"
+    }
   })
 }
 
@@ -991,5 +1139,24 @@ test "whatever fails, a token is spent and a notice sent exactly when the passwo
     expect notices_sent(ann).has(changed) == was_set
     scenarios.close("front end")
     expect confirm(ann, token) == if was_set { "ERR bad_token" } else { "OK" }
+  })
+}
+
+test "whatever fails, an account is locked exactly when its owner is told so" {
+  with_password(() => {
+    token = new_token(ann)
+    reply = simulate(() => {
+      answer = send("first", "LOCK {ann} {staff_key}")
+      wait(1s)
+      answer
+    })
+
+    wait(20m, jumps: 10)
+    for connection in ["staff", "front end"] { scenarios.close(connection) }
+    was_locked = log_in(ann, first_password) != "OK"
+    expect was_locked or reply != "OK"
+    expect notices_sent(ann).has(locked) == was_locked
+    expect unlock(ann) == "OK"
+    expect confirm(ann, token) == if was_locked { "ERR bad_token" } else { "OK" }
   })
 }

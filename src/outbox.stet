@@ -1,47 +1,64 @@
-// Mails the notices that wait in each account. Jobs that fail are tried again in any order, so a
-// job has only an address, and mails whichever of that account's notices is oldest.
+// Mails the notices that wait in each account, through two saved queues. A change joins the first,
+// whatever its address. If that account has notices, it's then given one job in the second, which
+// mails the oldest, and is followed by another until none is left. That keeps them in order.
+import tasks
 import server/jobs
 import server/saved_state
 import ./address { Address }
-import ./state { database }
+import ./state { database, State }
 import ./tokens { Mailer }
+
+data Changes {}
+Changes is jobs.Queue { name = "changes" }
 
 // This is apart from the tokens' queues, so that a notice never holds up a token.
 data Notices {}
 Notices is jobs.Queue { name = "notices" }
 
-// An account's jobs go one at a time, or two would mail the same notice. None is given up, since
-// that would leave a notice without a job.
-const options = jobs.Options {
-  max_concurrent: 8,
-  max_concurrent_per_owner: 1,
-  waits: jobs.doubling(1s, 5m),
-  give_up: :not_ever,
-}
+// No job is given up, since that would strand its account's notices.
+const options = jobs.Options { max_concurrent: 8, waits: jobs.doubling(1s, 5m), give_up: :not_ever }
 
-// Call this in each change that may give the account a notice. A job that finds none does nothing.
+// Call this in each change that may give the account a notice. It writes the same for any address.
 pub fn schedule(edit tx: saved_state.Tx, address: Address) {
-  Notices {}.add(edit tx, Str(address), Text(address))
+  Changes {}.add(edit tx, Str(address), Text(address))
 }
 
-// Works through the queue until the server stops.
+// Works through both queues until the server stops.
 pub fn run(mailer: Mailer) {
-  Notices {}.run(
-    database,
-    :peer_per_owner,
-    job => mail_oldest_notice(mailer, address_of(job.value)),
-    (state, _, address, was_mailed) => {
-      if was_mailed { state.forget_oldest_notice(address_of(address)) }
-    },
-    options,
+  _ = tasks.all(
+    () => Changes {}.run(
+      database,
+      :exact,
+      _ => {},
+      (state, tx, address, _) => {
+        if Notices {}.count_for(tx, address) == 0 {
+          queue_next(state, edit tx, address_of(address))
+        }
+      },
+      options,
+    ),
+    () => Notices {}.run(
+      database,
+      :peer_per_owner,  // so that one account's trouble doesn't slow another's notices
+      job => mail_oldest(mailer, address_of(job.value)),
+      (state, tx, address, _) => {
+        state.forget_oldest_notice(address_of(address))
+        queue_next(state, edit tx, address_of(address))
+      },
+      options,
+    ),
   )
 }
 
 fn address_of(text: Str) -> Address { Address.of(text) else panic("only addresses are queued") }
 
-// Returns false if the account has no notice, or there's no such account.
-fn mail_oldest_notice(mailer: Mailer, address: Address) -> Bool {
-  notice = database.state().oldest_notice(address) else return false
+fn queue_next(state: State, edit tx: saved_state.Tx, address: Address) {
+  if state.oldest_notice(address) is not none {
+    Notices {}.add(edit tx, Str(address), Text(address))
+  }
+}
+
+fn mail_oldest(mailer: Mailer, address: Address) {
+  notice = database.state().oldest_notice(address) else panic("only this job removes the notice")
   mailer.send_notice(address, notice)
-  true
 }

@@ -13,8 +13,8 @@ import ./state
 
 const random_bytes = 16
 
-// A mail that may have been sent has used up a token, so quick tries would soon use up all three.
-// The library waits this long after a mail that the relay defers.
+// A mail that may have been sent has used up a token, so quick tries would soon use up all three,
+// or send many copies of a notice. The library waits this long after a mail that the relay defers.
 const wait_after_lost_mail = 5m
 
 // It has no `to` list, so it can't be passed to any port, and it can't be printed or saved.
@@ -79,12 +79,7 @@ pub fn Mailer.send_new_token(self, to: Address) {
     state.save_token(to, digest(token))
   })
 
-  // As `:retry`, the wait delays only this mail. In a plain failure, it would pause the whole
-  // queue.
-  jobs.require_sent(match verdict {
-    :outcome_unknown(e) => :retry(error.with_retry_after(e, wait_after_lost_mail))
-    else => verdict
-  })
+  require_sent(verdict)
 }
 
 // Makes one try at mailing a notice. It returns once there's no need for another, because the relay
@@ -101,8 +96,17 @@ pub fn Mailer.send_notice(self, to: Address, notice: Notice) {
     :rejected(receipt) => {
       Log.line("dropped a notice to {to}, refused with {receipt.code}: {notice.event.subject}")
     }
-    sent => jobs.require_sent(mail.verdict(sent))
+    sent => require_sent(mail.verdict(sent))
   }
+}
+
+fn require_sent(take verdict: error.Verdict<Text>) {
+  // As `:retry`, the wait delays only this mail. In a plain failure, it would pause the whole
+  // queue.
+  jobs.require_sent(match verdict {
+    :outcome_unknown(e) => :retry(error.with_retry_after(e, wait_after_lost_mail))
+    else => verdict
+  })
 }
 
 test "each token is new, and only its own text has its digest" {
