@@ -22,7 +22,9 @@ async def relay(reader, writer):
 
 
 async def take_mails(reader, writer):
-    """Plays the mail relay. It rejects tokens to spam@, with a reply that quotes the token."""
+    """Plays the mail relay. It rejects tokens to spam@, with a reply that quotes the token, and
+    defers every notice to an address that begins with "deferred".
+    """
     writer.write(b"220 relay\r\n")
     while line := (await reader.readline()).decode():
         reply = "250 ok"
@@ -37,6 +39,8 @@ async def take_mails(reader, writer):
                 tokens.setdefault(recipient, []).append(token)
                 if recipient.startswith("spam@"):
                     reply = f"550 5.7.1 {token} looks like spam"
+            elif recipient.startswith("deferred"):
+                reply = "451 4.7.1 try again later"
             else:
                 notices.setdefault(recipient, []).append(subject)
         writer.write(f"{reply}\r\n".encode())
@@ -57,6 +61,12 @@ async def wait_for_tokens(address, count):
     while len(tokens.get(address, [])) < count:
         await asyncio.sleep(0.05)
     return tokens[address][count - 1]
+
+
+async def wait_for_notices(address, count):
+    while len(notices.get(address, [])) < count:
+        await asyncio.sleep(0.05)
+    return notices[address]
 
 
 async def add_and_request_token(send, address):
