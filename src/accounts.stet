@@ -44,15 +44,11 @@ pub fn Account.is_throttled(self, now: Moment) -> Bool {
   @recent_issue_times(now).size >= max_tokens_per_window
 }
 
-pub fn Account.can_issue(self, now: Moment) -> Bool {
-  claim result == (not @is_locked and not @is_throttled(now))
-
-  not @is_locked and not @is_throttled(now)
-}
+pub fn Account.can_issue(self, now: Moment) -> Bool { not @is_locked and not @is_throttled(now) }
 
 // Makes this the account's only token, or returns false if the account is locked or throttled.
 pub fn Account.issue(edit self, digest: Digest, now: Moment) -> Bool {
-  claim result == (old self).can_issue(now)
+  claim result == (not old @is_locked and not (old self).is_throttled(now))
   claim if result { @token == IssuedToken { digest, issued_at: now } } else { self == old self }
   claim @password_hash == old @password_hash
 
@@ -180,4 +176,21 @@ pub fn owner_keeps_a_token(edit account: Account, last: (Digest, Moment), now: M
 
   if not account.issue(last.0, last.1) { return true }
   not account.is_throttled(now) or account.accepts(last.0, now)
+}
+
+// Whatever a thief holds or tries while an account is locked gets them nothing, and once it's
+// unlocked, there's still no password or token, and no more tokens to be had than before.
+pub fn lock_shuts_out(edit account: Account, tries: [(Digest, Moment)], now: Moment) -> Bool {
+  claim result
+
+  issue_times = copy account.issue_times
+  account.set_locked(true, now)
+  for (digest, time) in tries {
+    invariant account.is_locked and account.issue_times == issue_times
+
+    if account.issue(digest, time) or account.redeem(digest, time, "thief's") { return false }
+  }
+
+  account.set_locked(false, now)
+  account.password_hash is none and account.token is none and account.issue_times == issue_times
 }

@@ -123,10 +123,42 @@ fn set_locked(
   client: net.Conn,
   staff_keys: config.Tokens,
 ) -> Reply {
+  // As with ADD, only a staff key gets as far as the store, and the reply can't see the accounts.
+  claim before saved_state.Database.change(_, _, _) {
+    auth_throttle.verify_token_text(client, key) returned :valid(_)
+      and config.has_memory_for_growth returned true
+  }
+
+  claim saved_state.Database.state never called
+  claim if succeeds {
+    (result is :ok) == (saved_state.Database.change returned _)
+      and (result is :ok) == (auth_throttle.verify_token_text returned :valid(_))
+  } else {
+    config.has_memory_for_growth returned false or saved_state.Database.change failed _
+  }
+
+  // Each OK is logged once, under the key's name, and nothing else is.
+  claim log_lock.calls.size == if succeeds and result is :ok { 1 } else { 0 }
+  claim before log_lock(logged, was_locked, name) {
+    logged == address
+      and was_locked == is_locked
+      and auth_throttle.verify_token_text(client, key) returned :valid(name)
+  }
+
+  claim never uses Log except [
+    log_lock,
+    auth_throttle.verify_token_text,
+    saved_state.Database.change,
+  ]
+
   match auth_throttle.verify_token_text(client, key, staff_keys) {
     :valid(staff_name) => {
       require_memory()
       database.change(rules.no_caller(), (state, tx) => {
+        claim succeeds
+          and State.set_locked(address: address, is_locked: is_locked) called
+          and outbox.schedule(address: address) called
+
         state.set_locked(address, is_locked, tx.now)
 
         // This is for every address. If nothing were written for some, a full or slow disk would
@@ -188,6 +220,8 @@ fn confirm(address: Address, digest: Digest, password: Str) -> Reply {
 
   // The token may have been used, replaced or outlived meanwhile, so this checks it again.
   was_redeemed = database.change(rules.no_caller(), (state, tx) => {
+    claim if succeeds and result { outbox.schedule(address: address) called }
+
     if not state.redeem(address, digest, tx.now, hash) { return false }
     outbox.schedule(edit tx, address)
     true

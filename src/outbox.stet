@@ -20,6 +20,8 @@ const options = jobs.Options { max_concurrent: 8, waits: jobs.doubling(1s, 5m), 
 
 // Call this in each change that may give the account a notice. It writes the same for any address.
 pub fn schedule(edit tx: saved_state.Tx, address: Address) {
+  claim jobs.Queue.add<Changes> called
+
   Changes {}.add(edit tx, Str(address), Text(address))
 }
 
@@ -59,6 +61,12 @@ fn queue_next(state: State, edit tx: saved_state.Tx, address: Address) {
 }
 
 fn mail_oldest(mailer: Mailer, address: Address) {
+  claim before Mailer.send_notice(_, to, sent) {
+    to == address and State.oldest_notice(address: address) returned some(sent)
+  }
+
+  claim if succeeds { Mailer.send_notice returned _ }
+
   notice = database.state().oldest_notice(address) else panic("only this job removes the notice")
   mailer.send_notice(address, notice)
 }

@@ -90,6 +90,9 @@ fn keeps_notices(was: Account, account: Account, now: Moment) -> Bool {
 
   account.notices == was.notices
     or (not was.notices.is_empty() and account.notices == was.notices[1..])
+    // Nothing but its salt keeps a new hash from being the old one.
+    or (was_token_spent(was, account, now)
+      and account.notices == was.notices + [Notice { event: :password_changed, at: now }])
 }
 
 fn event_between(was: Account, account: Account) -> notices.Event? {
@@ -127,6 +130,10 @@ pub fn State.add_account(edit self, address: Address) {
 // Does nothing if there's no such account.
 pub fn State.set_locked(edit self, address: Address, is_locked: Bool, now: Moment) {
   claim @accounts.row(address)?.is_locked == (old @accounts.row(address)).map(_ => is_locked)
+  claim if (old self).is_locked(address) == is_locked {
+    @accounts.row(address) == old @accounts.row(address)
+  }
+
   claim @accounts.differs_only_at(old @accounts, address)
 
   _ = @accounts.update(address, account => account.set_locked(is_locked, now))
@@ -139,7 +146,8 @@ pub fn State.is_locked(self, address: Address) -> Bool {
 }
 
 pub fn State.can_issue(self, address: Address, now: Moment) -> Bool {
-  claim result == (@accounts.row(address) is some(own) and own.can_issue(now))
+  claim result
+    == (@accounts.row(address) is some(own) and not own.is_locked and not own.is_throttled(now))
 
   @accounts.get(address) is some(account) and account.can_issue(now)
 }

@@ -85,6 +85,15 @@ pub fn Mailer.send_new_token(self, to: Address) {
 // Makes one try at mailing a notice. It returns once there's no need for another, because the relay
 // has taken the mail or refused it for good.
 pub fn Mailer.send_notice(self, to: Address, notice: Notice) {
+  // It sends one mail at most, to nobody else, and makes no token.
+  claim never uses network except [mail.send]
+  claim mail.send.calls.size <= 1
+  claim before mail.send(_, sent, _) {
+    sent.to == [to.mailbox()] and sent.cc.is_empty() and sent.bcc.is_empty()
+  }
+
+  claim never uses generate
+
   message = smtp.Mail {
     sender: @sender.mailbox(),
     to: [to.mailbox()],
