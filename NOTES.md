@@ -15,7 +15,7 @@
 - Commands and addresses can be in any case. An address has to be ASCII, and mail goes to its lower-case form.
 - Only staff add accounts, and an account has no password until its owner resets it. Nothing removes or renames one.
 - Adding an address that already has an account changes nothing, but waits for the disk and can fail just as adding a new one does. LOCK and UNLOCK do the same when they change nothing.
-- Every ADD, LOCK and UNLOCK gets `ERR unavailable` once the data fills 70% of the memory limit.
+- Every ADD, LOCK and UNLOCK gets `ERR unavailable` once the data fills 70% of the memory limit, or the disk is full. So staff can't lock an account until there's room. The one request that fills the disk may be refused for an account where it would have fitted for an unknown address.
 - One request both spends a token and sets the password, so a front end can't test a token before it asks for the password.
 - A token lasts an hour, as long as the limit's window, so a stranger who uses up the three leaves the owner one that works.
 - A new password needs at least 8 characters, and can't be one of the most common. `ERR bad_password` is only sent for a good token, and doesn't spend it.
@@ -28,7 +28,7 @@
 - If the clock is set back to before a token was issued, the token is refused until the clock catches up. If it's set back by under a minute, new mail waits for it to catch up.
 - A LOGIN or CONFIRM that overlaps a LOCK may count as coming before it, and any password that it set is then gone too. A reset request that's still waiting at UNLOCK may be mailed or dropped.
 - A lock doesn't give back the hour's tokens, so if a thief has used all three, the owner waits up to an hour for hers, even once she's unlocked.
-- A notice is tried until the relay takes it or refuses it for good, and the account's later notices wait behind it. It may come again after a crash, or each time that the relay's answer is lost.
+- A notice is tried until the relay takes it or refuses it for good, and the account's later notices wait behind it. It may come again after a crash, or five minutes after each time that the relay's answer is lost. "For good" means a 5xx reply to that mail, and not one that refuses the connection or asks for a login.
 - After five wrong passwords for an address, whether or not it has an account, its logins get `ERR unavailable` for a short while. All of a front end's users count as one client.
 - The order of replies is kept for the whole server, so one slow request delays everyone's. A request that has to queue for 2 seconds gets `ERR unavailable`. So a flood of wrong passwords delays all replies by about that long. A stalled disk can delay them for longer.
 - A request that's sent before the last one on its connection is answered has only arrived once that reply has left. So another connection's later request can overtake it, a connection gets ten replies a second at most, and a shutdown can leave the rest of a long batch unanswered.
