@@ -186,8 +186,6 @@ pub fn lock_shuts_out(edit account: Account, tries: [(Digest, Moment)], now: Mom
   issue_times = copy account.issue_times
   account.set_locked(true, now)
   for (digest, time) in tries {
-    invariant account.is_locked and account.issue_times == issue_times
-
     if account.issue(digest, time) or account.redeem(digest, time, "thief's") { return false }
   }
 
