@@ -11,6 +11,8 @@ pub const token_lifetime = 1h
 
 pub data IssuedToken { digest: Digest, issued_at: Moment }
 
+// A removed account is kept for its notices and its issue times, which pass to any new account at
+// its address.
 pub type Account {
   pub readonly password_hash: Text? = none,  // This is none until a reset, and again after a lock.
   pub readonly token: IssuedToken? = none,
@@ -18,9 +20,13 @@ pub type Account {
   pub readonly issue_times: List<Moment> = [],
   pub readonly notices: List<Notice> = [],  // These are yet to be mailed, oldest first.
   pub readonly is_locked: Bool = false,
+  pub readonly removed_at: Moment? = none,
 }
   // A locked account has nothing to log in with, and nothing to set a password with.
   claim if @is_locked { @password_hash is none and @token is none }
+
+  // Nor has a removed one, and it has no lock to pass on.
+  claim if @removed_at is not none { @password_hash is none and @token is none and not @is_locked }
 
 pub Account is store.Row, Equal
 
@@ -44,11 +50,14 @@ pub fn Account.is_throttled(self, now: Moment) -> Bool {
   @recent_issue_times(now).size >= max_tokens_per_window
 }
 
-pub fn Account.can_issue(self, now: Moment) -> Bool { not @is_locked and not @is_throttled(now) }
+pub fn Account.can_issue(self, now: Moment) -> Bool {
+  not @is_removed() and not @is_locked and not @is_throttled(now)
+}
 
-// Makes this the account's only token, or returns false if the account is locked or throttled.
+// Makes this the account's only token, or returns false if it's removed, locked or throttled.
 pub fn Account.issue(edit self, digest: Digest, now: Moment) -> Bool {
-  claim result == (not old @is_locked and not (old self).is_throttled(now))
+  claim result
+    == (old @removed_at is none and not old @is_locked and not (old self).is_throttled(now))
   claim if result { @token == IssuedToken { digest, issued_at: now } } else { self == old self }
   claim @password_hash == old @password_hash
 
@@ -99,10 +108,11 @@ pub fn Account.forget_token(edit self) {
 
 // ## Locking
 
-// Locks or unlocks the account, unless it's already that way.
+// Locks or unlocks the account, unless it's already that way or has been removed.
 pub fn Account.set_locked(edit self, is_locked: Bool, now: Moment) {
-  claim @is_locked == is_locked and @issue_times == old @issue_times
-  claim if old @is_locked == is_locked {
+  claim @is_locked == (is_locked and not @is_removed())
+  claim @issue_times == old @issue_times and @removed_at == old @removed_at
+  claim if old @is_locked == is_locked or @is_removed() {
     self == old self
   } else {
     @password_hash is none
@@ -111,11 +121,43 @@ pub fn Account.set_locked(edit self, is_locked: Bool, now: Moment) {
         == old @notices + [Notice { event: if is_locked { :locked } else { :unlocked }, at: now }]
   }
 
-  if @is_locked == is_locked { return }
+  if @is_locked == is_locked or @is_removed() { return }
   @password_hash = none
   @token = none
   @is_locked = is_locked
   @notices.push(Notice { event: if is_locked { :locked } else { :unlocked }, at: now })
+}
+
+// ## Removing
+
+pub fn Account.is_removed(self) -> Bool {
+  claim result == (@removed_at is not none)
+
+  @removed_at is not none
+}
+
+// Removes the account, unless that's been done already.
+pub fn Account.remove(edit self, now: Moment) {
+  claim @removed_at == some(old @removed_at else now)
+  claim @issue_times == old @issue_times and @notices == old @notices
+
+  if @is_removed() { return }
+  @password_hash = none
+  @token = none
+  @is_locked = false
+  @removed_at = now
+}
+
+// All that a new account has from a removed one is its notices and its count of tokens.
+pub spec fn Account.is_new_after(self, removed: Account) -> Bool {
+  self == Account { issue_times: removed.issue_times, notices: removed.notices }
+}
+
+// Starts a new account in place of a removed one, and leaves any other as it is.
+pub fn Account.reopen(edit self) {
+  claim if (old self).is_removed() { @is_new_after(old self) } else { self == old self }
+
+  @removed_at = none
 }
 
 // ## Notices

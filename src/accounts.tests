@@ -33,18 +33,20 @@ test "a clock that's set back a little doesn't lift the limit, and one that was 
 
 type Minutes = Int where 0 <= it <= 61
 type Age = Int where 0 <= it <= 2  // Which token to offer, counting back from the newest.
-type Step = wait(Minutes) | request | offer(Age) | set_locked(Bool)
+type Step = wait(Minutes) | request | offer(Age) | set_locked(Bool) | remove | add
 
-test "an account agrees with a plain history of its tokens, locks and notices" (steps: List<Step>) {
+test "an account agrees with a plain history of its tokens, locks, removals and notices" (
+  steps: List<Step>,
+) {
   var account = Account(), minute = 0
   var minutes_sent = List<Int>(), used = Set<Int>(), password: Text? = none
-  var is_locked = false, events = List<(Text, Moment)>()
+  var exists = true, is_locked = false, events = List<(Text, Moment)>()
   for step in steps {
     now = noon + 1m * minute
     match step {
       :wait(minutes) => minute += minutes
       :request => {
-        is_allowed = not is_locked and minutes_sent.count(sent => minute - sent < 60) < 3
+        is_allowed = exists and not is_locked and minutes_sent.count(sent => minute - sent < 60) < 3
         expect account.issue(token_number(minutes_sent.size), now) == is_allowed
         if is_allowed { minutes_sent.push(minute) }
       }
@@ -61,14 +63,25 @@ test "an account agrees with a plain history of its tokens, locks and notices" (
       }
       :set_locked(wanted) => {
         account.set_locked(wanted, now)
-        if wanted and not is_locked {
+        if exists and wanted and not is_locked {
           used.extend(List.filled_by(minutes_sent.size, number => number))
           password = none
           events.push(("Your account was locked", now))
         }
 
         if is_locked and not wanted { events.push(("Your account was unlocked", now)) }
-        is_locked = wanted
+        is_locked = exists and wanted
+      }
+      :remove => {
+        account.remove(now)
+        used.extend(List.filled_by(minutes_sent.size, number => number))
+        password = none
+        is_locked = false
+        exists = false
+      }
+      :add => {
+        account.reopen()
+        exists = true
       }
     }
 

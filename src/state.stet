@@ -35,11 +35,13 @@ pub State is saved_state.Stored {
     passwords_need_tokens = after.accounts.all_changes(before.accounts, (_, was, account) => {
       account?.password_hash == was?.password_hash
         or was_token_spent(was, account, now)
-        or (account is some(locked) and locked.is_locked and locked.password_hash is none)
+        or (account is some(shut)
+          and (shut.is_locked or shut.is_removed())
+          and shut.password_hash is none)
     })
 
     kept_passwords = tx.keeps_rule(
-      "a password changes only when its account's token is spent, or a lock takes it away",
+      "a password changes only when its account's token is spent, or a lock or a removal takes it away",
       passwords_need_tokens,
     )
     proved require kept_passwords
@@ -69,7 +71,8 @@ fn was_token_spent(was: Account?, account: Account?, now: Moment) -> Bool {
     and after.token is none
 }
 
-// An account is never removed, and only `Account.issue` gives it a token or changes its count.
+// An account's row is never deleted, and only `Account.issue` gives it a token or changes its
+// count.
 fn keeps_token_count(was: Account?, account: Account?, now: Moment) -> Bool {
   after = account else return was is none
   var before = was else Account()
@@ -96,6 +99,7 @@ fn keeps_notices(was: Account, account: Account, now: Moment) -> Bool {
 }
 
 fn event_between(was: Account, account: Account) -> notices.Event? {
+  if account.is_removed() { return none }
   if account.is_locked != was.is_locked {
     return if account.is_locked { :locked } else { :unlocked }
   }
@@ -121,16 +125,31 @@ pub fn change_queues<S: saved_state.Stored>(
 // An account that already has this address is saved again as it is. If nothing were written for it,
 // a full or slow disk would show that it exists.
 pub fn State.add_account(edit self, address: Address) {
-  claim @accounts.row(address) == some(old @accounts.row(address) else Account())
+  spec was = old @accounts.row(address) else Account()
+  claim @accounts.row(address) is some(own)
+    and if was.is_removed() { own.is_new_after(was) } else { own == was }
+
   claim @accounts.differs_only_at(old @accounts, address)
 
-  @accounts.put(address, @accounts.get(address) else Account())
+  var account = @accounts.get(address) else Account()
+  account.reopen()
+  @accounts.put(address, account)
+}
+
+// Does nothing if there's no such account.
+pub fn State.remove_account(edit self, address: Address, now: Moment) {
+  claim @accounts.row(address)?.is_removed() == (old @accounts.row(address)).map(_ => true)
+  claim @accounts.row(address)?.notices == old @accounts.row(address)?.notices
+  claim @accounts.differs_only_at(old @accounts, address)
+
+  _ = @accounts.update(address, account => account.remove(now))
 }
 
 // Does nothing if there's no such account.
 pub fn State.set_locked(edit self, address: Address, is_locked: Bool, now: Moment) {
-  claim @accounts.row(address)?.is_locked == (old @accounts.row(address)).map(_ => is_locked)
-  claim if (old self).is_locked(address) == is_locked {
+  claim @accounts.row(address)?.is_locked
+    == (old @accounts.row(address)).map(was => is_locked and not was.is_removed())
+  claim if (old self).is_locked(address) == @is_locked(address) {
     @accounts.row(address) == old @accounts.row(address)
   }
 
@@ -147,7 +166,10 @@ pub fn State.is_locked(self, address: Address) -> Bool {
 
 pub fn State.can_issue(self, address: Address, now: Moment) -> Bool {
   claim result
-    == (@accounts.row(address) is some(own) and not own.is_locked and not own.is_throttled(now))
+    == (@accounts.row(address) is some(own)
+      and not own.is_removed()
+      and not own.is_locked
+      and not own.is_throttled(now))
 
   @accounts.get(address) is some(account) and account.can_issue(now)
 }

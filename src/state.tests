@@ -43,11 +43,17 @@ test "an account's count of tokens can't be cleared or got around" {
   expect not is_allowed(state => { _ = state.issue(ann, digest, noon + 1h) })
 }
 
-test "a lock may take a password away, but nothing else may" {
+test "a lock or a removal may take a password away, but nothing else may" {
   var before = State {}
   before.add_account(ann)
   expect before.issue(ann, digest, noon) and before.redeem(ann, digest, noon, "hash")
   expect is_allowed_after(before, state => state.set_locked(ann, true, noon))
+  expect is_allowed_after(before, state => state.remove_account(ann, noon))
+  expect not is_allowed_after(before, state => {
+    state.remove_account(ann, noon)
+    state.add_account(ann)
+  })
+
   expect not is_allowed_after(before, state => {
     for is_locked in [true, false] { state.set_locked(ann, is_locked, noon) }
   })
