@@ -11,7 +11,7 @@ import server/rules
 import server/saved_state
 import ./address { Address }
 import ./outbox
-import ./protocol { Reply, Request }
+import ./protocol { Action, Reply, Request }
 import ./resets
 import ./state { database, State }
 import ./tokens { Digest }
@@ -53,18 +53,18 @@ pub fn run(request: Request, client: net.Conn, staff_keys: config.Tokens) -> Rep
     }
   }
 
-  claim if request is :set_locked(address, key, is_locked) {
+  claim if request is :act(address, key, action) {
     if succeeds {
-      set_locked(address, is_locked, key) returned result
+      act_on_account(address, action, key) returned result
     } else {
-      set_locked(address, is_locked, key) failed _
+      act_on_account(address, action, key) failed _
     }
   }
 
   // Only the commands below can reach the store.
   claim never uses saved_state.Store except [
     add_account,
-    set_locked,
+    act_on_account,
     resets.request,
     confirm,
     log_in,
@@ -72,8 +72,8 @@ pub fn run(request: Request, client: net.Conn, staff_keys: config.Tokens) -> Rep
 
   match request {
     :add(address, staff_key) => add_account(address, staff_key, client, staff_keys)
-    :set_locked(address, staff_key, is_locked) =>
-      set_locked(address, is_locked, staff_key, client, staff_keys)
+    :act(address, staff_key, action) =>
+      act_on_account(address, action, staff_key, client, staff_keys)
     :reset(address) => {
       resets.request(address)
       :ok
@@ -115,10 +115,10 @@ fn add_account(address: Address, key: Str, client: net.Conn, staff_keys: config.
   }
 }
 
-// Carries out LOCK or UNLOCK.
-fn set_locked(
+// Carries out LOCK, UNLOCK or REMOVE.
+fn act_on_account(
   address: Address,
-  is_locked: Bool,
+  action: Action,
   key: Str,
   client: net.Conn,
   staff_keys: config.Tokens,
@@ -138,15 +138,15 @@ fn set_locked(
   }
 
   // Each OK is logged once, under the key's name, and nothing else is.
-  claim log_lock.calls.size == if succeeds and result is :ok { 1 } else { 0 }
-  claim before log_lock(logged, was_locked, name) {
+  claim log_action.calls.size == if succeeds and result is :ok { 1 } else { 0 }
+  claim before log_action(logged, done, name) {
     logged == address
-      and was_locked == is_locked
+      and done == action
       and auth_throttle.verify_token_text(client, key) returned :valid(name)
   }
 
   claim never uses Log except [
-    log_lock,
+    log_action,
     auth_throttle.verify_token_text,
     saved_state.Database.change,
   ]
@@ -156,17 +156,28 @@ fn set_locked(
       require_memory()
       database.change(rules.no_caller(), (state, tx) => {
         claim succeeds
-          and State.set_locked(address: address, is_locked: is_locked) called
-          and outbox.schedule(address: address) called
+        claim if action is :remove {
+          State.remove_account(address: address) called
+            and resets.clear_throttle(address: address) called
+            and State.set_locked never called
+        } else {
+          State.set_locked(address: address, is_locked: action is :lock) called
+            and outbox.schedule(address: address) called
+            and State.remove_account never called
+        }
 
-        state.set_locked(address, is_locked, tx.now)
-
-        // This is for every address. If nothing were written for some, a full or slow disk would
-        // show which.
-        outbox.schedule(edit tx, address)
+        // Each queues a job for every address. If nothing were written for some, a full or slow
+        // disk would show which.
+        if action is :remove {
+          state.remove_account(address, tx.now)
+          resets.clear_throttle(edit tx, address)
+        } else {
+          state.set_locked(address, action is :lock, tx.now)
+          outbox.schedule(edit tx, address)
+        }
       })
 
-      log_lock(address, is_locked, staff_name)
+      log_action(address, action, staff_name)
       :ok
     }
     :invalid => :denied
@@ -174,8 +185,8 @@ fn set_locked(
   }
 }
 
-fn log_lock(address: Address, is_locked: Bool, staff_name: Str) {
-  Log.line("staff command: {if is_locked { "LOCK" } else { "UNLOCK" }} {address} by {staff_name}")
+fn log_action(address: Address, action: Action, staff_name: Str) {
+  Log.line("staff command: {action.command} {address} by {staff_name}")
 }
 
 // A store that's short of memory still takes a change that adds nothing, which would show what the

@@ -24,8 +24,11 @@ import ./tokens { Mailer }
 claim never uses Account.issue except [Mailer.send_new_token, state.keeps_token_count]
 claim never uses Account.redeem except [commands.confirm]
 
-// Only LOCK and UNLOCK change a lock, and only the queue that mails a notice forgets it.
-claim never uses Account.set_locked except [commands.set_locked]
+// Only staff add, lock, unlock or remove an account, and only the queue that mails a notice forgets
+// it.
+claim never uses Account.reopen except [commands.add_account]
+claim never uses Account.remove except [commands.act_on_account]
+claim never uses Account.set_locked except [commands.act_on_account]
 claim never uses Account.forget_oldest_notice except [outbox.run]
 
 // No cache of right passwords outlives one login, since it would show which accounts exist.

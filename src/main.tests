@@ -44,6 +44,8 @@ fn lock(address: Str) -> Text { send("staff", "LOCK {address} {staff_key}") }
 
 fn unlock(address: Str) -> Text { send("staff", "UNLOCK {address} {staff_key}") }
 
+fn remove(address: Str) -> Text { send("staff", "REMOVE {address} {staff_key}") }
+
 // Runs `scenario` on a server where Ann and Bo have accounts.
 fn with_accounts(scenario: fn()) {
   with_server(() => {
@@ -116,6 +118,7 @@ test "a wrong staff key or an unknown command ends the connection, and later lin
       ("ADD {ann} guess", "ERR denied\n"),
       ("LOCK {ann} guess", "ERR denied\n"),
       ("UNLOCK {ann} guess", "ERR denied\n"),
+      ("REMOVE {ann} guess", "ERR denied\n"),
       ("HELLO", "ERR unknown\n"),
     )
     reply = write_bytes("stranger", "{line}\nADD {ann} {staff_key}\n", 1s)
@@ -126,7 +129,7 @@ test "a wrong staff key or an unknown command ends the connection, and later lin
 
 test "a connection carries on after a malformed request" {
   with_server(() => {
-    command: Text = each("ADD", "LOCK", "UNLOCK")
+    command: Text = each("ADD", "LOCK", "UNLOCK", "REMOVE")
     for line in [command, "{command} {ann}", "{command} ann {staff_key}"] {
       expect send("staff", line) == "ERR malformed"
     }
@@ -178,6 +181,7 @@ test "a flood of any request adds only a few lines to the log, whoever writes th
       ("ADD", " guess"),
       ("ADD", " {staff_key}"),
       ("LOCK", " guess"),
+      ("REMOVE", " guess"),
       ("RESET", ""),
       ("RESET", " extra"),
       ("CONFIRM", " guess a new password"),
@@ -565,29 +569,31 @@ test "neither time nor a power cut lifts a lock" {
   })
 }
 
-test "LOCK and UNLOCK of an unknown address are logged, and leave no mark" {
+test "LOCK, UNLOCK and REMOVE of an unknown address are logged, and leave no mark" {
   with_password(() => {
-    command = each("LOCK", "UNLOCK")
+    command = each("LOCK", "UNLOCK", "REMOVE")
     since = checkpoint()
     expect send("staff", "{command} {bo} {staff_key}") == "OK"
     wait(1m)
     expect since.log_lines() is [line] and line.ends_with(" {command} \"{bo}\" by sam")
     expect since.outgoing_calls("MAIL").is_empty()
     expect not stored_rows().any(row => row.key.contains(bo) or row.value.contains(bo))
+    expect log_in(ann, first_password) == "OK"
 
     expect add(bo) == "OK" and confirm(bo, new_token(bo)) == "OK"
     expect log_in(bo, "a new password") == "OK" and notices_sent(bo) == [changed]
   })
 }
 
-test "a refused LOCK, or UNLOCK of an account that isn't locked, changes and mails nothing" {
+test "a refused LOCK or REMOVE, or UNLOCK of an account that isn't locked, changes and mails nothing" {
   with_password(() => {
+    command = each("LOCK", "REMOVE")
     token = new_token(ann)
     since = checkpoint()
-    expect send("staff", "LOCK {ann}") == "ERR malformed"
-    reply = write_bytes("staff", "LOCK {ann} wrong\n", 1s)
+    expect send("staff", "{command} {ann}") == "ERR malformed"
+    reply = write_bytes("staff", "{command} {ann} wrong\n", 1s)
     expect reply.bytes() == "ERR denied\n" and reply.is_closed()
-    expect not since.was_logged("LOCK")
+    expect not since.was_logged(command)
     expect unlock(ann) == "OK" and confirm(ann, token, "short") == "ERR bad_password"
     wait(1m)
     expect since.outgoing_calls("MAIL").is_empty()
@@ -791,6 +797,101 @@ test "a notice that's been deferred for days holds up no token, nor another acco
     expect notices_sent(bo) == [locked]
     wait(30m, jumps: 30)
     expect notices_sent(ann).last_items(3) == [locked, unlocked, changed]
+  })
+}
+
+// ## Removing
+
+test "a removal ends the password and the token for good, even if the address is added again" {
+  with_password(() => {
+    second = new_token(ann)
+    since = checkpoint()
+    expect send("staff", "remove Ann@Example.com {staff_key}") == "OK"
+    expect since.log_lines() is [line] and line.ends_with(`REMOVE "ann@example.com" by sam`)
+    expect old_secrets_are_dead(second)
+
+    reset(ann)
+    expect unlock(ann) == "OK" and lock(ann) == "OK" and remove(ann) == "OK"
+    wait(1m)
+    crash(["staff", "front end"])
+    expect old_secrets_are_dead(second)
+
+    expect add(ann) == "OK" and old_secrets_are_dead(second)
+    expect since.outgoing_calls("MAIL").is_empty()
+    expect confirm(ann, new_token(ann), "a brand new password") == "OK"
+    expect log_in(ann, "a brand new password") == "OK"
+    expect notices_sent(ann) == [changed, changed]
+    expect since.places_reached(staff_key).is_empty()
+  })
+}
+
+test "a new account isn't locked, whether LOCK came before the removal or after it" {
+  with_password(() => {
+    was_locked_first = each(true, false)
+    if was_locked_first { expect lock(ann) == "OK" }
+    expect remove(ann) == "OK"
+    if not was_locked_first { expect lock(ann) == "OK" }
+
+    expect add(ann) == "OK"
+    wait(1m)
+    expect notices_sent(ann)[1..] == if was_locked_first { [locked] } else { [] }
+    expect confirm(ann, new_token(ann)) == "OK" and log_in(ann, "a new password") == "OK"
+  })
+}
+
+test "notices that were waiting at a removal still go out in order, and a request doesn't" {
+  with_password(() => {
+    set_peer("relay", :down)
+    expect send("front end", "RESET {ann}") == "OK"
+    expect lock(ann) == "OK" and unlock(ann) == "OK" and remove(ann) == "OK"
+    crash([])
+    wait(each(5m, 3h), jumps: 30)
+    set_peer("relay", :ok)
+    wait(20m, jumps: 20)
+    expect notices_sent(ann) == [changed, locked, unlocked] and tokens_sent(ann).size == 1
+  })
+}
+
+test "a new account's notices go after the removed one's" {
+  with_password(() => {
+    set_peer("relay", :down)
+    expect lock(ann) == "OK" and remove(ann) == "OK" and add(ann) == "OK"
+    expect lock(ann) == "OK" and unlock(ann) == "OK"
+    set_peer("relay", :ok)
+    wait(20m, jumps: 20)
+    expect notices_sent(ann) == [changed, locked, locked, unlocked]
+  })
+}
+
+test "removing an account and adding it again doesn't get its owner a fourth token in the hour" {
+  with_accounts(() => {
+    for _ in 0..3 { reset(ann) }
+    expect remove(ann) == "OK"
+    if each(false, true) { crash([]) }
+    wait(59m, jumps: 10)
+    for connection in ["staff", "front end"] { scenarios.close(connection) }
+    expect add(ann) == "OK"
+    for _ in 0..3 { reset(ann) }
+    expect tokens_sent(ann).size == 3
+
+    wait(1m)
+    expect confirm(ann, new_token(ann)) == "OK"
+  })
+}
+
+test "a removed account's requests that got no token don't count against a new one" {
+  with_accounts(() => {
+    set_peer("relay", :down)
+    for _ in 0..3 { reset(ann) }
+    expect remove(ann) == "OK"
+    for _ in 0..3 { reset(ann) }
+    set_peer("relay", :ok)
+    wait(20m, jumps: 20)
+    for connection in ["staff", "front end"] { scenarios.close(connection) }
+
+    expect add(ann) == "OK" and tokens_sent(ann).is_empty()
+    for _ in 0..4 { reset(ann) }
+    expect tokens_sent(ann).size == 3
   })
 }
 

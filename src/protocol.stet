@@ -4,9 +4,16 @@ import ./tokens { Token }
 
 pub const max_line_size = 4_096
 
+// What staff can do to an account that may exist.
+pub table Action | command: Str {
+  lock           | "LOCK"
+  unlock         | "UNLOCK"
+  remove         | "REMOVE"
+}
+
 pub type Request =
   | add(address: Address, staff_key: Text)
-  | set_locked(address: Address, staff_key: Text, is_locked: Bool)
+  | act(address: Address, staff_key: Text, action: Action)
   | reset(address: Address)
   | confirm(address: Address, token: Token, password: Text)
   | login(address: Address, password: Text)
@@ -32,8 +39,9 @@ pub fn parse(line: [u8]) -> Request fails Reply {
       (address, staff_key) = split_word(arguments)
       :add(parse_address(address), parse_text(staff_key))
     }
-    "LOCK" => parse_lock(arguments, is_locked: true)
-    "UNLOCK" => parse_lock(arguments, is_locked: false)
+    "LOCK" => parse_action(arguments, :lock)
+    "UNLOCK" => parse_action(arguments, :unlock)
+    "REMOVE" => parse_action(arguments, :remove)
     "RESET" => :reset(parse_address(arguments))
     "CONFIRM" => {
       (address, after_address) = split_word(arguments)
@@ -48,9 +56,9 @@ pub fn parse(line: [u8]) -> Request fails Reply {
   }
 }
 
-fn parse_lock(arguments: [u8], is_locked: Bool) -> Request {
+fn parse_action(arguments: [u8], action: Action) -> Request {
   (address, staff_key) = split_word(arguments)
-  :set_locked(parse_address(address), parse_text(staff_key), is_locked)
+  :act(parse_address(address), parse_text(staff_key), action)
 }
 
 // Returns the first word, and all that follows the space after it.

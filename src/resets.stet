@@ -21,6 +21,10 @@ Requests is jobs.Queue { name = "requests" }
 data Mails {}
 Mails is jobs.Queue { name = "mails" }
 
+// The removed addresses that the throttle has yet to forget.
+data Removals {}
+Removals is jobs.Queue { name = "removals" }
+
 // An account's mails go one at a time, so that the last to be sent has the token that works.
 const mail_options = jobs.Options { max_concurrent_per_owner: 1, give_up: :after(1h) }
 
@@ -42,7 +46,15 @@ pub fn request(address: Address) {
   })
 }
 
-// Works through both queues until the server stops.
+// Call this in a change that removes an account, so that its requests don't count against a new
+// one. It writes the same for any address.
+pub fn clear_throttle(edit tx: saved_state.Tx, address: Address) {
+  claim jobs.Queue.add<Removals> called
+
+  Removals {}.add(edit tx, everyone, Text(address))
+}
+
+// Works through the queues until the server stops.
 pub fn run_queues(mailer: Mailer) {
   _ = tasks.all(
     () => Requests {}.run(
@@ -59,6 +71,7 @@ pub fn run_queues(mailer: Mailer) {
       job => mail_token(mailer, address_of(job)),
       mail_options,
     ),
+    () => Removals {}.run_calls(database, :exact, job => Throttle.forget(address_of(job))),
   )
 }
 

@@ -4,7 +4,7 @@
 import ./accounts
 import ./address { Address }
 
-pub shared port Throttle = Windows { allow, give_back }
+pub shared port Throttle = Windows { allow, give_back, forget }
 
 // When each account's requests were allowed, oldest first. A `rate_limit.Window` can't give one
 // back.
@@ -13,7 +13,7 @@ pub type Windows { by_account: Map<Address, List<MonotonicTime>> = Map() }
 pub fn new() -> Windows { Windows {} }
 
 // Counts a request, or returns false if it's over the limit. Pass only the address of an account,
-// since each one's window is kept for good.
+// since each one's window is kept until it's removed.
 pub fn Windows.allow(edit self, address: Address, now: MonotonicTime) -> Bool {
   edit times = @by_account.get_or_insert(address, [])
   times.retain(time => now - time < accounts.window)
@@ -27,3 +27,5 @@ pub fn Windows.allow(edit self, address: Address, now: MonotonicTime) -> Bool {
 pub fn Windows.give_back(edit self, address: Address) {
   if edit @by_account.get(address) is some(times) { _ = times.pop() }
 }
+
+pub fn Windows.forget(edit self, address: Address) { _ = @by_account.swap_remove(address) }
