@@ -1,7 +1,7 @@
 #!/usr/bin/env python3
 """Adds accounts until the built server's memory is full, which a simulation can't do, and checks
-that each command still treats an account, a locked one and an unknown address alike. It takes a
-minute or two.
+that each command still treats an account, a locked one, a removed one and an unknown address
+alike. It takes a minute or two.
 """
 import asyncio
 import os
@@ -13,7 +13,7 @@ from harness import STAFF_KEY, connect, running_server
 
 CLIENTS = [300, 100, 30, 10, 1]
 REQUESTS = [
-    *(f"{command} {{}} {STAFF_KEY}" for command in ["ADD", "LOCK", "UNLOCK"]),
+    *(f"{command} {{}} {STAFF_KEY}" for command in ["ADD", "LOCK", "UNLOCK", "REMOVE"]),
     "RESET {}",
     "CONFIRM {} guess a new password",
     "LOGIN {} guess",
@@ -40,13 +40,16 @@ async def add_until_full():
 async def main():
     os.environ["STET_MEMORY"] = "48M"
     async with running_server():
-        send, known, locked = await connect(), long_address(), long_address()
-        for request in [f"ADD {known}", f"ADD {locked}", f"LOCK {locked}"]:
+        send = await connect()
+        known, locked, removed = long_address(), long_address(), long_address()
+        for request in [
+            f"ADD {known}", f"ADD {locked}", f"LOCK {locked}", f"ADD {removed}", f"REMOVE {removed}",
+        ]:
             assert await send(f"{request} {STAFF_KEY}") == "OK"
         await add_until_full()
 
         for request in REQUESTS:
-            addresses = [known, locked, long_address()]
+            addresses = [known, locked, removed, long_address()]
             replies = [await send(request.format(address)) for address in addresses]
             assert len(set(replies)) == 1, (request, replies)
 

@@ -895,14 +895,60 @@ test "a removed account's requests that got no token don't count against a new o
   })
 }
 
+test "a removal that comes while the relay is taking a token's mail stops that token" {
+  with_password(() => {
+    set_disk_fault(:slow(300ms))
+    gap = 50ms * each(0..16)
+    for socket in send_all(["RESET {ann}", "REMOVE {ann} {staff_key}"], gap) {
+      expect next_reply(socket) == "OK\n"
+    }
+
+    set_disk_fault(:ok)
+    wait(20m, jumps: 20)
+    for connection in ["staff", "front end"] { scenarios.close(connection) }
+    expect add(ann) == "OK"
+    for token in tokens_sent(ann) { expect confirm(ann, token) == "ERR bad_token" }
+
+    for _ in 0..3 { reset(ann) }
+    expect tokens_sent(ann).size == 3
+  })
+}
+
+test "whichever wins a race with REMOVE and ADD, no old password or token outlives it" {
+  with_password(() => {
+    token = new_token(ann)
+    requests: List<Text> = [
+      "CONFIRM {ann} {token} the thief's password",
+      "REMOVE {ann} {staff_key}",
+      "ADD {ann} {staff_key}",
+    ]
+    replies = simulate(only: [], () => tasks.map_index(3, i => send("client-{i}", requests[i])))
+    wait(1m)
+    expect replies[1..] == ["OK", "OK"]
+    expect notices_sent(ann)[1..] == if replies[0] == "OK" { [changed] } else { [] }
+
+    for _ in 0..2 {
+      expect log_in(ann, "the thief's password") == "ERR bad_login" and old_secrets_are_dead(token)
+      expect add(ann) == "OK"
+    }
+  })
+}
+
 // ## What a stranger can learn
 
-type Standing = no_account | no_password | has_password_and_token | throttled | logged_in | locked
+type Standing =
+  | no_account
+  | no_password
+  | has_password_and_token
+  | throttled
+  | logged_in
+  | locked
+  | removed
 
 // Gives Ann's address this standing.
 fn set_up(standing: Standing) {
   if standing is not :no_account { expect add(ann) == "OK" }
-  if standing is :has_password_and_token | :logged_in | :locked {
+  if standing is :has_password_and_token | :logged_in | :locked | :removed {
     expect confirm(ann, new_token(ann)) == "OK"
   }
 
@@ -912,6 +958,7 @@ fn set_up(standing: Standing) {
     :throttled => for _ in 0..3 { reset(ann) }
     :logged_in => expect log_in(ann, "a new password") == "OK"
     :locked => expect lock(ann) == "OK"
+    :removed => expect remove(ann) == "OK"
   }
 }
 
@@ -922,6 +969,7 @@ type Probe =
   | add_again
   | lock
   | unlock
+  | remove
   | pause
   | fill_disk
   | mend_disk
@@ -942,6 +990,7 @@ fn transcript(standing: Standing, probes: Probes) -> List<Text> {
         :add_again => seen.push(send_timed("ADD {ann} {staff_key}"))
         :lock => seen.push(send_timed("LOCK {ann} {staff_key}"))
         :unlock => seen.push(send_timed("UNLOCK {ann} {staff_key}"))
+        :remove => seen.push(send_timed("REMOVE {ann} {staff_key}"))
         :pause => wait(5s)
         :fill_disk => set_disk_fault(:full, optional: true)
         :mend_disk => set_disk_fault(:ok)
@@ -970,23 +1019,23 @@ fn send_timed(request: Str) -> Text {
 
 test "no series of probes tells an account from no account" (probes: Probes) {
   expect transcript(
-    each(:no_password, :has_password_and_token, :throttled, :logged_in, :locked),
+    each(:no_password, :has_password_and_token, :throttled, :logged_in, :locked, :removed),
     probes,
   ) == transcript(:no_account, probes)
 }
 
-test "a locked account's old password is answered and limited just as a wrong one is" {
+test "a locked or removed account's old password is answered and limited just as a wrong one is" {
   with_server(() => {
-    set_up(:locked)
+    set_up(each(:locked, :removed))
     replies = List.filled_by(6, _ => send_timed("LOGIN {ann} a new password"))
     expect replies == List.filled(5, Text("ERR bad_login\n")) + ["ERR unavailable\n"]
   })
 }
 
 // A disk that's out of space frees the store's reserve, which a change that adds nothing could use.
-test "a disk that's full or failing refuses LOCK and UNLOCK for every address" {
+test "a disk that's full or failing refuses what staff ask for every address" {
   with_server(() => {
-    set_up(each(:no_account, :has_password_and_token, :locked))
+    set_up(each(:no_account, :has_password_and_token, :locked, :removed))
     wait(1s)
     match each(none, some(scenarios.DiskFault.full), some(:error)) {
       some(fault) => set_disk_fault(fault)
@@ -995,6 +1044,7 @@ test "a disk that's full or failing refuses LOCK and UNLOCK for every address" {
 
     since = checkpoint()
     for _ in 0..3 {
+      expect remove(ann) == "ERR unavailable" and add(ann) == "ERR unavailable"
       expect lock(ann) == "ERR unavailable" and unlock(ann) == "ERR unavailable"
       wait(5s)
     }
@@ -1049,7 +1099,8 @@ fn guesses_in_crowd(standing: Standing, crowd: Size, guesses: Size) -> List<(Tex
 // The sizes aren't drawn, since near a limit two runs can differ by chance. The queue moves in
 // steps of 10 ms, so two of them are allowed for. One more turn in it takes 125 ms.
 test "guesses that queue behind a crowd don't tell an account from no account" {
-  standing = each(:no_password, :has_password_and_token, :throttled, :locked, Standing.logged_in)
+  standing =
+    each(:no_password, :has_password_and_token, :throttled, :locked, :removed, Standing.logged_in)
   (crowd, guesses) = (each(0, 204, 260), each(3, 8))
   ours = guesses_in_crowd(standing, crowd, guesses)
   theirs = guesses_in_crowd(:no_account, crowd, guesses)
@@ -1122,15 +1173,15 @@ test "adding an account waits for a slow disk even if the account exists" {
 }
 
 // Even with no delays, the simulator adds 2 to 4 ms to a slow write, for any command or address.
-test "LOCK and UNLOCK wait for a slow disk even if they change nothing" {
+test "LOCK, UNLOCK and REMOVE wait for a slow disk even if they change nothing" {
   sim.set_max_delay(0ms)
   with_server(() => {
-    set_up(each(:no_account, :has_password_and_token, :locked))
+    set_up(each(:no_account, :has_password_and_token, :locked, :removed))
     wait(1s)
     set_disk_fault(:slow(300ms))
     socket = connect()
     began = Clock.monotonic()
-    socket.add("{each("LOCK", "UNLOCK")} {ann} {staff_key}\n".bytes)
+    socket.add("{each("LOCK", "UNLOCK", "REMOVE")} {ann} {staff_key}\n".bytes)
     expect next_reply(socket) == "OK\n"
     expect 302ms <= Clock.monotonic() - began <= 304ms
   })
@@ -1146,6 +1197,32 @@ test "the notice that follows LOCK or UNLOCK doesn't slow the next replies" {
       expect send_timed("{command} {ann} {staff_key}") == "OK\n"
     }
   })
+}
+
+// This disk is too slow for the hold to hide any work that a removal leaves for later.
+test "neither REMOVE nor the replies after it take longer if there was an account" {
+  standing = each(Standing.no_password, :has_password_and_token, :locked, :removed)
+  theirs = times_of_removals(:no_account)
+  for i, time in times_of_removals(standing) { expect -2ms <= time - theirs[i] <= 2ms }
+}
+
+fn times_of_removals(standing: Standing) -> List<Duration> {
+  sim.set_max_delay(0ms)
+  var times = List<Duration>()
+  with_server(() => {
+    set_up(standing)
+    wait(1s)
+    set_disk_fault(:slow(300ms))
+    socket = connect()
+    var last_reply = Clock.monotonic()
+    for address in [ann, nobody, nobody] {
+      socket.add("REMOVE {address} {staff_key}\n".bytes)
+      expect next_reply(socket) == "OK\n"
+      times.push(lap(edit last_reply))
+    }
+  })
+
+  times
 }
 
 test "guessers who are made to wait hold up other replies for only two seconds" {
@@ -1259,5 +1336,29 @@ test "whatever fails, an account is locked exactly when its owner is told so" {
     expect notices_sent(ann).has(locked) == was_locked
     expect unlock(ann) == "OK"
     expect confirm(ann, token) == if was_locked { "ERR bad_token" } else { "OK" }
+  })
+}
+
+test "whatever fails, a removal takes all or nothing, and loses no notice" {
+  with_password(() => {
+    set_peer("relay", :status(451))
+    expect lock(ann) == "OK" and unlock(ann) == "OK"
+    wait(1s)
+    set_peer("relay", :ok)
+    expect confirm(ann, new_token(ann)) == "OK"
+    token = new_token(ann)
+    reply = simulate(() => {
+      answer = send("first", "REMOVE {ann} {staff_key}")
+      wait(1s)
+      answer
+    })
+
+    wait(20m, jumps: 10)
+    for connection in ["staff", "front end"] { scenarios.close(connection) }
+    was_removed = log_in(ann, "a new password") != "OK"
+    expect was_removed or reply != "OK"
+    expect notices_sent(ann).last_items(3) == [locked, unlocked, changed]
+    expect add(ann) == "OK"
+    expect confirm(ann, token) == if was_removed { "ERR bad_token" } else { "OK" }
   })
 }

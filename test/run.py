@@ -28,7 +28,7 @@ async def check_longest_lines():
     assert await send(f"LOGIN {address} {password[:-1]}q") == "ERR bad_login"
     assert await send(command + password + "p") == ""
 
-    for staff_command in ["LOCK", "UNLOCK"]:
+    for staff_command in ["LOCK", "UNLOCK", "REMOVE"]:
         send, start = await connect(), f"{staff_command} {address} "
         assert await send(start + STAFF_KEY) == "OK"
         assert f' {staff_command} "{address}" by sam\n' in Path("log").read_text()
@@ -53,6 +53,19 @@ async def check_many_clients():
         for other in [address, f"nobody{number}@example.com"] * 4:
             assert await send(f"RESET {other}") == "OK"
         await wait_for_tokens(address, 3)
+
+    await asyncio.gather(*(run_client(number) for number in range(CLIENTS)))
+
+
+async def check_many_removals():
+    async def run_client(number):
+        send, address = await connect(), f"leaver{number}@example.com"
+        token = await add_and_request_token(send, address)
+        for command in ["REMOVE", "ADD"]:
+            assert await send(f"{command} {address} {STAFF_KEY}") == "OK"
+            assert await send(f"CONFIRM {address} {token} a new password") == "ERR bad_token"
+        assert await send(f"RESET {address}") == "OK"
+        await wait_for_tokens(address, 2)
 
     await asyncio.gather(*(run_client(number) for number in range(CLIENTS)))
 
@@ -82,6 +95,7 @@ async def main():
         await check_longest_lines()
         await check_race_for_one_token()
         await check_many_clients()
+        await check_many_removals()
         await check_deferred_notices()
 
     assert not any(address.startswith("nobody") for address in tokens)
