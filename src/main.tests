@@ -1053,6 +1053,20 @@ test "a disk that's full or failing refuses what staff ask for every address" {
   })
 }
 
+// A short address makes the job that's added small, beside the password and token that are taken.
+test "a full disk refuses even the removal that takes away most" {
+  with_server(() => {
+    address = "a@b.co"
+    expect add(address) == "OK" and confirm(address, new_token(address)) == "OK"
+    reset(address)
+    scenarios.main_host().edit_disk(disk => { disk.free_bytes = 0 })
+    for _ in 0..3 {
+      expect remove(address) == "ERR unavailable" and remove("c@d.co") == "ERR unavailable"
+      wait(5s)
+    }
+  })
+}
+
 // Sends each request on a connection of its own, `gap` apart, and doesn't wait for the replies.
 fn send_all(requests: [Text], gap: Duration = 0s) -> List<net.Conn> {
   sockets = requests.map(_ => connect())
