@@ -11,8 +11,8 @@ pub const token_lifetime = 1h
 
 pub data IssuedToken { digest: Digest, issued_at: Moment }
 
-// A removed account is kept for its notices and its issue times, which pass to any new account at
-// its address.
+// A removed account is kept a while for its notices and its issue times, which pass to any new
+// account at its address.
 pub type Account {
   pub readonly password_hash: Text? = none,  // This is none until a reset, and again after a lock.
   pub readonly token: IssuedToken? = none,
@@ -146,6 +146,22 @@ pub fn Account.remove(edit self, now: Moment) {
   @token = none
   @is_locked = false
   @removed_at = now
+}
+
+// When nothing of a removed account is needed any more, or none while it has notices to mail.
+pub fn Account.deletion_time(self) -> Moment? {
+  claim (result is not none) == (@is_removed() and @notices.is_empty())
+  claim if result is some(due) {
+    every time in @issue_times { time + 1h <= due }
+  }
+
+  removed_at = try @removed_at
+  if not @notices.is_empty() { return none }
+  max(removed_at, @issue_times.max() else removed_at) + window
+}
+
+pub fn Account.can_delete(self, now: Moment) -> Bool {
+  @deletion_time() is some(due) and due <= now
 }
 
 // All that a new account has from a removed one is its notices and its count of tokens.

@@ -66,6 +66,7 @@ fn main() {
             () => resets.run_queues(mailer),
             () => outbox.run(mailer),
             state.forget_expired_tokens,
+            state.delete_removed_accounts,
           )
         },
       )

@@ -849,6 +849,9 @@ test "notices that were waiting at a removal still go out in order, and a reques
     set_peer("relay", :ok)
     wait(20m, jumps: 20)
     expect notices_sent(ann) == [changed, locked, unlocked] and tokens_sent(ann).size == 1
+
+    wait(1h, jumps: 10)
+    expect stored_rows("accounts").is_empty()
   })
 }
 
@@ -892,6 +895,23 @@ test "a removed account's requests that got no token don't count against a new o
     expect add(ann) == "OK" and tokens_sent(ann).is_empty()
     for _ in 0..4 { reset(ann) }
     expect tokens_sent(ann).size == 3
+  })
+}
+
+test "an hour after its removal nothing of an account is saved, unless it's been added again" {
+  with_accounts(() => {
+    for address in [ann, bo] {
+      expect confirm(address, new_token(address)) == "OK" and remove(address) == "OK"
+    }
+
+    expect add(bo) == "OK"
+    if each(false, true) { crash([]) }
+    wait(61m, jumps: 10)
+    expect not stored_rows().any(row => row.key.contains(ann) or row.value.contains(ann))
+
+    for connection in ["staff", "front end"] { scenarios.close(connection) }
+    expect add(ann) == "OK"
+    for address in [ann, bo] { expect confirm(address, new_token(address)) == "OK" }
   })
 }
 

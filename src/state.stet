@@ -10,11 +10,13 @@ import ./address { Address }
 import ./notices { Notice }
 import ./tokens { Digest }
 
-pub data AccountIndexes { token_expiry: store.Due }
+pub data Deletion {}
+pub data AccountIndexes { token_expiry: store.Due, deletion: store.Due<Deletion> }
 
 pub AccountIndexes is store.Indexes<Address, Account> {
   fn add_keys(edit self, _address: Address, account: Account) {
     @token_expiry.add(account.token_expiry())
+    @deletion.add(account.deletion_time())
   }
 }
 
@@ -71,10 +73,10 @@ fn was_token_spent(was: Account?, account: Account?, now: Moment) -> Bool {
     and after.token is none
 }
 
-// An account's row is never deleted, and only `Account.issue` gives it a token or changes its
-// count.
+// An account's row is only deleted once its tokens have stopped counting, and only `Account.issue`
+// gives it a token or changes its count.
 fn keeps_token_count(was: Account?, account: Account?, now: Moment) -> Bool {
-  after = account else return was is none
+  after = account else return was?.can_delete(now) else true
   var before = was else Account()
   if after.issue_times == before.issue_times
       and (after.token is none or after.token == before.token) {
@@ -252,4 +254,15 @@ pub fn forget_expired_tokens() {
 
 fn forget_token(edit state: State, edit _tx: saved_state.Tx, address: Address) {
   _ = state.accounts.update(address, account => account.forget_token())
+}
+
+// Runs until the server stops.
+pub fn delete_removed_accounts() {
+  jobs.when_due(database, state => state.accounts.times(it => it.deletion), delete_account)
+}
+
+fn delete_account(edit state: State, edit tx: saved_state.Tx, address: Address) {
+  if state.accounts.get(address) is some(account) and account.can_delete(tx.now) {
+    state.accounts.remove(address)
+  }
 }

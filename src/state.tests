@@ -58,3 +58,14 @@ test "a lock or a removal may take a password away, but nothing else may" {
     for is_locked in [true, false] { state.set_locked(ann, is_locked, noon) }
   })
 }
+
+test "a removed account is only deleted once its tokens are an hour old and its notices have gone" {
+  (token_age, has_notice) = (each(-30m, 1h - 1us, 1h), each(false, true))
+  var before = State {}
+  before.add_account(ann)
+  expect before.issue(ann, digest, noon - token_age)
+  if has_notice { before.set_locked(ann, true, noon - 2h) }
+  before.remove_account(ann, noon - 2h)  // The clock has been set back since the token.
+  expect is_allowed_after(before, state => state.accounts.remove(ann))
+    == (token_age == 1h and not has_notice)
+}
