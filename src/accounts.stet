@@ -130,11 +130,7 @@ pub fn Account.set_locked(edit self, is_locked: Bool, now: Moment) {
 
 // ## Removing
 
-pub fn Account.is_removed(self) -> Bool {
-  claim result == (@removed_at is not none)
-
-  @removed_at is not none
-}
+pub fn Account.is_removed(self) -> Bool { @removed_at is not none }
 
 // Removes the account, unless that's been done already.
 pub fn Account.remove(edit self, now: Moment) {
@@ -151,9 +147,6 @@ pub fn Account.remove(edit self, now: Moment) {
 // When nothing of a removed account is needed any more, or none while it has notices to mail.
 pub fn Account.deletion_time(self) -> Moment? {
   claim (result is not none) == (@is_removed() and @notices.is_empty())
-  claim if result is some(due) {
-    every time in @issue_times { time + 1h <= due }
-  }
 
   removed_at = try @removed_at
   if not @notices.is_empty() { return none }
@@ -161,6 +154,11 @@ pub fn Account.deletion_time(self) -> Moment? {
 }
 
 pub fn Account.can_delete(self, now: Moment) -> Bool {
+  // Deleting it loses no account, no notice, and no token that still counts.
+  claim if result {
+    @is_removed() and @notices.is_empty() and every time in @issue_times { time + 1h <= now }
+  }
+
   @deletion_time() is some(due) and due <= now
 }
 
@@ -195,15 +193,24 @@ spec fn is_within_hour(time: Moment, from: Moment) -> Bool {
 }
 
 // No account gets more than three tokens in any hour, whatever its state was, and whatever order
-// the times come in.
-pub fn keeps_limit(edit account: Account, start: Moment, requests: [(Digest, Moment)]) -> Bool {
+// the times come in. A request's flag says that the account is removed and added again before it.
+pub fn keeps_limit(
+  edit account: Account,
+  start: Moment,
+  requests: [(Digest, Moment, Bool)],
+) -> Bool {
   proved require every request in requests { is_within_hour(request.1, from: start) }
   claim result
 
   var issued = 0
-  for (digest, time) in requests {
+  for (digest, time, is_replaced) in requests {
     invariant issued <= 3
     invariant issued <= account.issue_times.count(saved => is_within_hour(saved, from: start))
+
+    if is_replaced {
+      account.remove(time)
+      account.reopen()
+    }
 
     if account.issue(digest, time) { issued += 1 }
   }
@@ -249,4 +256,29 @@ pub fn lock_shuts_out(edit account: Account, tries: [(Digest, Moment)], now: Mom
 
   account.set_locked(false, now)
   account.password_hash is none and account.token is none and account.issue_times == issue_times
+}
+
+// Whatever anyone holds or tries after a removal gets them nothing, and mails nothing. A new
+// account at that address has no password, accepts no token and isn't locked, and only the old
+// one's three tokens can keep it from being issued one.
+pub fn removal_shuts_out(
+  edit account: Account,
+  tries: [(Digest, Moment, Bool)],
+  now: Moment,
+) -> Bool {
+  claim result
+
+  was = copy account
+  account.remove(now)
+  for (digest, time, is_locked) in tries {
+    account.set_locked(is_locked, time)
+    if account.issue(digest, time) or account.redeem(digest, time, "thief's") { return false }
+  }
+
+  account.reopen()
+  account.password_hash is none
+    and not tries.any(((digest, time, _)) => account.accepts(digest, time))
+    and not account.is_locked
+    and account.notices == was.notices
+    and account.can_issue(now) == not was.is_throttled(now)
 }

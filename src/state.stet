@@ -262,6 +262,8 @@ pub fn delete_removed_accounts() {
 }
 
 fn delete_account(edit state: State, edit tx: saved_state.Tx, address: Address) {
+  claim state.accounts.differs_only_at(old state.accounts, address)
+
   if state.accounts.get(address) is some(account) and account.can_delete(tx.now) {
     state.accounts.remove(address)
   }
