@@ -24,7 +24,7 @@
 - A token lasts an hour, as long as the limit's window, so a stranger who uses up the three leaves the owner one that works.
 - A new password needs at least 8 characters, and can't be one of the most common. `ERR bad_password` is only sent for a good token, and doesn't spend it.
 - A wrong token doesn't void the right one, and nor does a throttled request.
-- At most three requests for an account are acted on in any hour, even if their mail can't be sent. A restart or a removal clears that count, but not the count of tokens. A request that's dropped because of a lock counts toward neither.
+- At most three requests for an account are acted on in any hour, even if their mail can't be sent. A restart or a removal clears that count, but not the count of tokens, which goes by the machine's clock. A request that's dropped because of a lock counts toward neither.
 - A token is issued, and its hour starts, just as the relay is about to take its mail. Until then the old token works.
 - A token's mail that fails is tried again for an hour, with a new token each time. A try that fails after its token was issued counts as one of the three, so a crash can lead to a second mail. If the relay hangs up without saying whether it took a mail, the next try is five minutes later. The tries end once the account has had its three.
 - A token's mail that the relay refuses at its very end counts as a token, and voids the old one. So a relay that loses or refuses three in a row, over ten minutes, leaves the owner with no token for the rest of the hour, and the request is dropped.
