@@ -1,8 +1,5 @@
 # Notes
 
-## Open question
-- Should REMOVE and ADD give an address three fresh tokens? The ticket has the new account start like any other, but rule 6 promises at most three an hour, and the ticket doesn't lift it. So for now the old account's tokens count against the new one until they're an hour old. If all three were sent, its owner waits up to an hour to reset.
-
 ## Rules that must always hold
 1. My token works at most once, only before it expires, and only for my account.
 2. Once I'm sent a new token, my old one is void.

@@ -882,6 +882,19 @@ test "removing an account and adding it again doesn't get its owner a fourth tok
   })
 }
 
+test "a new account at once gets no fourth token, and gets one 61 minutes after the third" {
+  with_accounts(() => {
+    for _ in 0..3 { reset(ann) }
+    expect remove(ann) == "OK" and add(ann) == "OK"
+    reset(ann)
+    wait(61m, jumps: 10)
+    expect tokens_sent(ann).size == 3
+
+    scenarios.close("front end")
+    expect confirm(ann, new_token(ann)) == "OK"
+  })
+}
+
 test "a removed account's requests that got no token don't count against a new one" {
   with_accounts(() => {
     set_peer("relay", :down)
