@@ -8,8 +8,9 @@ import server/scenarios {
   checkpoint, kill, move_clock, power_loss, send_sigterm, set_disk_fault, set_peer, start,
   stored_rows, wait, write_bytes,
 }
+import ./picky_relay { PickyRelay, Refusal, Stage }
 
-with scenarios
+with scenarios, PickyRelay = picky_relay.new()
 
 const staff_key = "0f1e2d3c4b5a69788796a5b4c3d2e1f0"
 const ann = "ann@example.com"
@@ -20,12 +21,12 @@ const changed = "Your password was changed"
 const locked = "Your account was locked"
 const unlocked = "Your account was unlocked"
 
-fn settings() -> List<Text> {
+fn settings(relay: Text? = none) -> List<Text> {
   [
     "--listen",
     "127.0.0.1:8090",
     "STAFF_KEYS=sam:{staff_key}",
-    "SMTP={scenarios.mail_relay_address("relay")}",
+    "SMTP={relay else scenarios.mail_relay_address("relay")}",
     "MAIL_FROM=accounts@example.com",
   ]
 }
@@ -797,6 +798,79 @@ test "a notice that's been deferred for days holds up no token, nor another acco
     expect notices_sent(bo) == [locked]
     wait(30m, jumps: 30)
     expect notices_sent(ann).last_items(3) == [locked, unlocked, changed]
+  })
+}
+
+// ## Mail that's refused
+
+// Like `with_accounts`, but with the relay in picky_relay.tests.
+fn with_picky_relay(scenario: fn()) {
+  relay: Text = "127.0.0.1:{picky_relay.relay_port.number()}"
+  scenarios.run(main, settings: settings(relay), beside: picky_relay.serve, () => {
+    for address in [ann, bo] { expect add(address) == "OK" }
+    scenario()
+  })
+}
+
+fn refuse(stage: Stage, reply: Str, to: Str = "", delay: Duration = 0s) {
+  PickyRelay.refuse(Refusal { stage, reply, to, delay })
+}
+
+fn notices_taken(address: Str) -> List<Text> {
+  PickyRelay.taken(address).filter(mail => mail.token is none).map(mail => mail.subject)
+}
+
+fn tokens_taken(address: Str) -> List<Text> {
+  PickyRelay.taken(address).filter_map(mail => mail.token)
+}
+
+// Whether the relay has taken just one token for this address, and it works.
+fn has_working_token(address: Str) -> Bool {
+  scenarios.close("front end")
+  tokens_taken(address) is [token] and confirm(address, token) == "OK"
+}
+
+test "a minute of refusals loses neither a notice nor a token" {
+  with_picky_relay(() => {
+    (stage, reply) = each(
+      (Stage.sender, "550 5.7.1 Authentication required"),
+      (:sender, "553 5.7.1 Sender address rejected: not logged in"),
+      (:recipient, "554 5.7.1 Relay access denied"),
+      (:recipient, "550 SMTP AUTH is required for message submission"),
+      (:recipient, "550 5.1.1 No such user"),
+      (:last_line, "554 5.7.1 Message rejected"),
+    )
+    since = checkpoint()
+    refuse(stage, reply)
+    expect lock(ann) == "OK"
+    reset(bo)
+    wait(1m)
+    PickyRelay.mend()
+    wait(14m, jumps: 14)
+    expect notices_taken(ann) == [locked] and has_working_token(bo)
+    expect not since.was_logged("dropped")
+  })
+}
+
+test "a refused notice is dropped once its change is a day old, and the next one waits till then" {
+  with_picky_relay(() => {
+    since = checkpoint()
+    refuse(:recipient, "550 5.1.1 No such user", to: ann)
+    expect lock(ann) == "OK"
+    wait(12h, jumps: 50)
+    scenarios.close("staff")
+    expect unlock(ann) == "OK"
+    wait(11h, jumps: 50)
+    expect not since.was_logged("dropped")
+
+    wait(2h, jumps: 24)
+    expect since.log_lines().filter(line => line.contains("dropped")) is [line]
+      and line.ends_with("dropped a notice to \"{ann}\", refused with 550: {locked}")
+    PickyRelay.mend()
+    wait(15m, jumps: 15)
+    expect notices_taken(ann) == [unlocked]
+    wait(24h, jumps: 10)
+    expect notices_taken(ann) == [unlocked]
   })
 }
 
