@@ -874,6 +874,65 @@ test "a refused notice is dropped once its change is a day old, and the next one
   })
 }
 
+type RefusalCode = Int where 500 <= it <= 599
+type DayMinutes = Int where 0 <= it < 1_440
+type HourMinutes = Int where 0 <= it < 60
+
+// The library tells refusals apart by these, which say whether to blame the address, the message or
+// a policy.
+fn any_refusal(code: RefusalCode) -> Text { "{code} {each("", "5.1.1 ", "5.3.4 ", "5.7.1 ")}No" }
+
+test "no refusal that ends within a day of its change loses a notice" (
+  stage: Stage,
+  code: RefusalCode,
+  minutes: DayMinutes,
+) {
+  with_picky_relay(() => {
+    refuse(stage, any_refusal(code))
+    expect lock(ann) == "OK" and unlock(ann) == "OK"
+    wait(2s)
+    move_clock(1m * minutes)
+    wait(2s)
+    PickyRelay.mend()
+    wait(15m, jumps: 5)
+    expect notices_taken(ann) == [locked, unlocked]
+  })
+}
+
+test "after a day any refusal drops a notice, and no deferral does" (
+  stage: Stage,
+  code: RefusalCode,
+) {
+  with_picky_relay(() => {
+    is_deferred = each(false, true)
+    since = checkpoint()
+    refuse(stage, "{if is_deferred { code - 100 } else { code }} No")
+    expect lock(ann) == "OK"
+    wait(25h, jumps: 5)
+    wait(6m)
+    PickyRelay.mend()
+    wait(15m, jumps: 5)
+    expect notices_taken(ann) == if is_deferred { [locked] } else { [] }
+    expect since.was_logged("dropped a notice to \"{ann}\", refused with {code}") != is_deferred
+  })
+}
+
+// A refusal of the last line uses up a token, so three of those can only span ten minutes.
+test "no refusal that ends within its hour, and its three tokens, loses a token's mail" (
+  stage: Stage,
+  code: RefusalCode,
+  minutes: HourMinutes,
+) {
+  with_picky_relay(() => {
+    refuse(stage, any_refusal(code))
+    reset(bo)
+    wait(1m * if stage is :last_line { minutes % 10 } else { minutes }, jumps: 12)
+    PickyRelay.mend()
+    wait(15m, jumps: 5)
+    expect has_working_token(bo)
+  })
+}
+
 // ## Removing
 
 test "a removal ends the password and the token for good, even if the address is added again" {

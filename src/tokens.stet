@@ -94,6 +94,11 @@ pub fn Mailer.send_notice(self, to: Address, notice: Notice) {
 
   claim never uses generate
 
+  // The caller forgets a notice when this returns, so one that's under a day old has been taken.
+  claim if succeeds {
+    mail.send returned :accepted(_) or any Clock.now() returned now { now - notice.at >= 24h }
+  }
+
   message = smtp.Mail {
     sender: @sender.mailbox(),
     to: [to.mailbox()],
