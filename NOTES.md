@@ -11,6 +11,7 @@
 8. Once staff have locked my account, nobody logs in to it, sets its password or is issued its token until they unlock or remove it, and my old password and token stay dead after that.
 9. My password is never changed without a notice being queued for me. A removal ends the account, password and all, and has no notice.
 10. Once my account is removed, my old password and token never work again, even if the address is added again.
+11. My notice is never lost to a refusal that ends within a day of its change.
 
 ## Other rules
 - Commands and addresses can be in any case. An address has to be ASCII, and mail goes to its lower-case form.
@@ -23,7 +24,7 @@
 - A wrong token doesn't void the right one, and nor does a throttled request.
 - At most three requests for an account are acted on in any hour, even if their mail can't be sent. A restart or a removal clears that count, but not the count of tokens, which goes by the machine's clock. A request that's dropped because of a lock counts toward neither.
 - A token is issued, and its hour starts, just as the relay is about to take its mail. Until then the old token works.
-- A token's mail that fails is tried again for an hour, with a new token each time. A try that fails after its token was issued counts as one of the three, so a crash can lead to a second mail. If the relay hangs up without saying whether it took a mail, the next try is five minutes later. The tries end once the account has had its three.
+- A token's mail that fails is tried again for an hour from its first failure, with a new token each time. A try that fails after its token was issued counts as one of the three, so a crash can lead to a second mail. If the relay refuses such a try, or hangs up without saying whether it took the mail, the next is five minutes later. The tries end once the account has had its three.
 - A token's mail that the relay refuses at its very end counts as a token, and voids the old one. So a relay that loses or refuses three in a row, over ten minutes, leaves the owner with no token for the rest of the hour, and the request is dropped.
 - A token's hour goes by the machine's clock. One that's issued while the clock is a day fast is refused once the clock is put right, and then works for an hour the next day.
 - If the clock is set back to before a token was issued, the token is refused until the clock catches up. If it's set back by under a minute, new mail waits for it to catch up.
@@ -32,7 +33,8 @@
 - A removed address is treated as one with no account, even for a reset request that was already waiting. Notices that were waiting still go out, in order, and ahead of any for a new account at that address.
 - A LOGIN or CONFIRM that overlaps a REMOVE may count as coming before it, and any password that it set is then gone too. A reset request that's still waiting when the address is added again may be mailed or dropped.
 - A removed account's address and the times of its last tokens stay in the data for an hour, or until its last notice has gone if that's later.
-- A notice is tried until the relay takes it or refuses it for good, and the account's later notices wait behind it. It may come again after a crash, or five minutes after each time that the relay's answer is lost. "For good" means a 5xx reply to that mail, and not one that refuses the connection or asks for a login.
+- A notice may come again after a crash, or five minutes after each time that the relay's answer is lost.
+- A notice's day goes by the machine's clock, and counts from its change. So one that has waited that long, behind another or through an outage, is dropped at its first refusal. That may be a 5xx to the connection itself.
 - After five wrong passwords for an address, whether or not it has an account, its logins get `ERR unavailable` for a short while. All of a front end's users count as one client.
 - The order of replies is kept for the whole server, so one slow request delays everyone's. A request that has to queue for 2 seconds gets `ERR unavailable`. So a flood of wrong passwords delays all replies by about that long. A stalled disk can delay them for longer.
 - A request that's sent before the last one on its connection is answered has only arrived once that reply has left. So another connection's later request can overtake it, a connection gets ten replies a second at most, and a shutdown can leave the rest of a long batch unanswered.

@@ -768,17 +768,18 @@ test "a lost answer leads to one more copy, however many notices wait behind it"
   })
 }
 
-test "a notice that's refused for good is dropped and logged, and the next one goes" {
+test "a notice that's refused after a day is dropped and logged, and the next one goes" {
   with_accounts(() => {
     code = each(550, 552, 554)
     since = checkpoint()
     set_peer("relay", :status(code))
     expect lock(ann) == "OK"
-    wait(1s)
+    wait(25h, jumps: 25)
     expect since.was_logged("dropped a notice to \"{ann}\", refused with {code}")
 
     set_peer("relay", :ok)
     since_refusal = checkpoint()
+    scenarios.close("staff")
     expect unlock(ann) == "OK"
     wait(1h, jumps: 10)
     expect since_refusal.outgoing_calls("MAIL").map(mail => mail.header("subject")) == [unlocked]
@@ -865,7 +866,7 @@ test "a refused notice is dropped once its change is a day old, and the next one
 
     wait(2h, jumps: 24)
     expect since.log_lines().filter(line => line.contains("dropped")) is [line]
-      and line.ends_with("dropped a notice to \"{ann}\", refused with 550: {locked}")
+      and line.ends_with("dropped a notice to \"{ann}\", refused with 550: \"{locked}\"")
     PickyRelay.mend()
     wait(15m, jumps: 15)
     expect notices_taken(ann) == [unlocked]

@@ -13,9 +13,13 @@ import ./state
 
 const random_bytes = 16
 
-// A mail that may have been sent has used up a token, so quick tries would soon use up all three,
-// or send many copies of a notice. The library waits this long after a mail that the relay defers.
-const wait_after_lost_mail = 5m
+// A mail that's refused or lost at its very end has used up a token, so quick tries would soon use
+// up all three, or send many copies of a notice. The library waits this long after a deferral too.
+const long_wait = 5m
+
+// A reply can't show whether the address or the relay's settings are at fault. So a refusal only
+// drops a notice whose change is at least this old.
+const min_age_to_drop_notice = 24h
 
 // It has no `to` list, so it can't be passed to any port, and it can't be printed or saved.
 pub sealed Sealed
@@ -71,19 +75,21 @@ pub fn Mailer.send_new_token(self, to: Address) {
       """,
   }
 
+  var was_issued = false
   verdict = mail.try_send_smtp_if(@relay, "", message, confirm: () => {
     // The relay discards the mail unless this returns true, which means that its token was issued
     // to its recipient.
     claim if succeeds { state.save_token(to, digest(token)) returned result }
 
-    state.save_token(to, digest(token))
+    was_issued = state.save_token(to, digest(token))
+    was_issued
   })
 
-  require_sent(verdict)
+  require_sent(verdict, was_issued)
 }
 
 // Makes one try at mailing a notice. It returns once there's no need for another, because the relay
-// has taken the mail or refused it for good.
+// has taken the mail, or has refused it a day after its change.
 pub fn Mailer.send_notice(self, to: Address, notice: Notice) {
   // It sends one mail at most, to nobody else, and makes no token.
   claim never uses network except [mail.send]
@@ -106,20 +112,26 @@ pub fn Mailer.send_notice(self, to: Address, notice: Notice) {
     text: notice.text(to),
   }
 
+  // A try that begins within the day isn't the last, however late its refusal comes.
+  is_old = Clock.now() - notice.at >= min_age_to_drop_notice
   match mail.send(@relay, message, mail.Options { command_timeout: 20s }) {
-    :rejected(receipt) => {
+    :accepted(_) => {}
+    :rejected(receipt) | :retry(receipt) if is_old and receipt.code >= 500 => {
       Log.line("dropped a notice to {to}, refused with {receipt.code}: {notice.event.subject}")
     }
-    sent => require_sent(mail.verdict(sent))
+    unsent => require_sent(mail.verdict(unsent), used_token: false)
   }
 }
 
-fn require_sent(take verdict: error.Verdict<Text>) {
+// No verdict is final, not even `:give_up`.
+fn require_sent(take verdict: error.Verdict<Text>, used_token: Bool) {
   // As `:retry`, the wait delays only this mail. In a plain failure, it would pause the whole
   // queue.
   jobs.require_sent(match verdict {
-    :outcome_unknown(e) => :retry(error.with_retry_after(e, wait_after_lost_mail))
-    else => verdict
+    :done(_) => verdict
+    :retry(_) | :busy(_) if not used_token => verdict
+    :retry(e) | :busy(e) | :give_up(e, _) | :outcome_unknown(e) =>
+      :retry(error.with_retry_after(e, long_wait))
   })
 }
 
