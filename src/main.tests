@@ -1,4 +1,5 @@
 // These tests run the real main on a simulated network, disk and clock.
+import error
 import net
 import sim
 import tasks
@@ -93,6 +94,10 @@ fn confirm(address: Str, token: Str, password: Str = "a new password") -> Text {
 }
 
 fn log_in(address: Str, password: Str) -> Text { send("front end", "LOGIN {address} {password}") }
+
+fn is_saved(address: Str) -> Bool {
+  stored_rows().any(row => row.key.contains(address) or row.value.contains(address))
+}
 
 // Cuts the power and starts again, with new connections.
 fn restart() {
@@ -578,7 +583,7 @@ test "LOCK, UNLOCK and REMOVE of an unknown address are logged, and leave no mar
     wait(1m)
     expect since.log_lines() is [line] and line.ends_with(" {command} \"{bo}\" by sam")
     expect since.outgoing_calls("MAIL").is_empty()
-    expect not stored_rows().any(row => row.key.contains(bo) or row.value.contains(bo))
+    expect not is_saved(bo)
     expect log_in(ann, first_password) == "OK"
 
     expect add(bo) == "OK" and confirm(bo, new_token(bo)) == "OK"
@@ -1054,11 +1059,59 @@ test "an hour after its removal nothing of an account is saved, unless it's been
     expect add(bo) == "OK"
     if each(false, true) { crash([]) }
     wait(61m, jumps: 10)
-    expect not stored_rows().any(row => row.key.contains(ann) or row.value.contains(ann))
+    expect not is_saved(ann)
 
     for connection in ["staff", "front end"] { scenarios.close(connection) }
     expect add(ann) == "OK"
     for address in [ann, bo] { expect confirm(address, new_token(address)) == "OK" }
+  })
+}
+
+test "a request whose mail never went doesn't keep a removed address in the data" {
+  with_picky_relay(() => {
+    (stage, reply) = each((Stage.recipient, "550 5.1.1 No such user"), (:greeting, "421 Down"))
+    refuse(stage, reply)
+    reset(ann)
+    wait(each(1m, 2h), jumps: 24)
+    scenarios.close("staff")
+    expect is_saved(ann) and remove(ann) == "OK"
+    if each(false, true) { crash([]) }
+    wait(61m, jumps: 12)
+    expect not is_saved(ann) and PickyRelay.taken(ann).is_empty()
+  })
+}
+
+// This stands for the queue in which earlier builds kept a token's mail.
+data Mails {}
+Mails is jobs.Queue { name = "mails" }
+
+// With EARLIER set, this first leaves what an earlier build would have of a mail that it gave up.
+fn upgraded_main() -> u8 {
+  if Env.get("EARLIER") is not none {
+    give_up_mail() catch e { panic("can't save a job: {e}") }
+  }
+
+  main()
+}
+
+fn give_up_mail() {
+  with saved_state.Store = database.open() {
+    database.upkeep().run(() => {
+      state.change_queues(database, tx => Mails {}.add(edit tx, nobody, nobody))
+      _ = tasks.within(1s, () => {
+        Mails {}.run_calls(database, :exact, _ => fail jobs.give_up(error.other("refused")))
+      })
+    })
+  }
+}
+
+test "nor does a mail that an earlier build gave up" {
+  scenarios.run(upgraded_main, settings: settings(), () => {
+    since = checkpoint()
+    start(["EARLIER=1"])
+    expect since.was_logged("gave up")
+    wait(61m, jumps: 12)
+    expect not is_saved(nobody)
   })
 }
 
