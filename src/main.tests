@@ -1115,6 +1115,39 @@ test "nor does a mail that an earlier build gave up" {
   })
 }
 
+type Deed = request | lock | replace_account | crash
+type RelayMood = well | refusing(Stage) | deferring(Stage)
+data Episode { relay: RelayMood, deed: Deed, minutes_after: u8 }
+type History = List<Episode> where it.size <= 5
+
+test "whatever came before, no row has an address 61 minutes after its removal" (history: History) {
+  with_picky_relay(() => {
+    for episode in history {
+      match episode.relay {
+        :well => PickyRelay.mend()
+        :refusing(stage) => refuse(stage, "550 No")
+        :deferring(stage) => refuse(stage, "450 Not now")
+      }
+
+      match episode.deed {
+        :request => expect send_timed("RESET {ann}") == "OK\n"
+        :lock => expect send_timed("LOCK {ann} {staff_key}") == "OK\n"
+        :replace_account => for command in ["REMOVE", "ADD"] {
+          expect send_timed("{command} {ann} {staff_key}") == "OK\n"
+        }
+        :crash => crash([])
+      }
+
+      wait(1m * Int(episode.minutes_after), jumps: 5)
+    }
+
+    expect is_saved(ann) and send_timed("REMOVE {ann} {staff_key}") == "OK\n"
+    if history.any(episode => episode.deed is :lock) { PickyRelay.mend() }  // Notices may keep it.
+    wait(61m, jumps: 12)
+    expect not is_saved(ann)
+  })
+}
+
 test "a removal that comes while the relay is taking a token's mail stops that token" {
   with_password(() => {
     set_disk_fault(:slow(300ms))
