@@ -5,6 +5,7 @@ import error
 import tasks
 import server/jobs
 import server/saved_state
+import server/store
 import ./address { Address }
 import ./state { database }
 import ./throttle { Throttle }
@@ -25,8 +26,13 @@ Mails is jobs.Queue { name = "mails" }
 data Removals {}
 Removals is jobs.Queue { name = "removals" }
 
-// An account's mails go one at a time, so that the last to be sent has the token that works.
-const mail_options = jobs.Options { max_concurrent_per_owner: 1, give_up: :after(1h) }
+// An account's mails go one at a time, so that the last to be sent has the token that works. One
+// that's given up isn't kept, since it has the address.
+const mail_options = jobs.Options {
+  max_concurrent_per_owner: 1,
+  give_up: :after(1h),
+  keep_given_up_for: 0s,
+}
 
 // Saves a request. Nothing here may depend on the accounts, since the caller can see it fail.
 pub fn request(address: Address) {
@@ -72,7 +78,26 @@ pub fn run_queues(mailer: Mailer) {
       mail_options,
     ),
     () => Removals {}.run_calls(database, :exact, job => Throttle.forget(address_of(job))),
+    delete_given_up_mails,
   )
+}
+
+// Earlier builds kept these for 30 days, each with its address.
+fn delete_given_up_mails() {
+  while database.jobs().count_given_up(Mails {}) > 0 and tasks.sleep(10s) is :woke {
+    delete_some_given_up_mails() catch e {
+      Log.line("can't delete the mails that were given up: {e}")
+    }
+  }
+}
+
+fn delete_some_given_up_mails() {
+  failed = store.read_state(database.jobs(), all => all.stuck(Mails {}, most: 1_000))
+  state.change_queues(database, tx => {
+    for job in failed {
+      if job.is_given_up { Mails {}.cancel(edit tx, job) }
+    }
+  })
 }
 
 fn address_of(job: jobs.Job<Text>) -> Address {
