@@ -6,12 +6,16 @@ import contextlib
 import os
 import re
 from pathlib import Path
+from types import SimpleNamespace
 
 PORT = int(os.environ["PORT"])
 STAFF_KEY = "0f1e2d3c4b5a69788796a5b4c3d2e1f0"
 
 tokens = {}  # Each recipient's tokens, oldest first.
 notices = {}  # The subjects of each recipient's notices, oldest first.
+
+# A script changes these to change how the relay behaves.
+trouble = SimpleNamespace(is_down=False)
 
 
 async def relay(reader, writer):
@@ -25,6 +29,9 @@ async def take_mails(reader, writer):
     """Plays the mail relay. It rejects tokens to spam@, with a reply that quotes the token, and
     defers every notice to an address that begins with "deferred".
     """
+    if trouble.is_down:
+        writer.write(b"421 4.3.2 Service not available\r\n")
+        return
     writer.write(b"220 relay\r\n")
     while line := (await reader.readline()).decode():
         reply = "250 ok"
@@ -57,6 +64,19 @@ async def connect():
     return send
 
 
+async def send_all(requests, connections=200):
+    """Shares the requests among that many new connections, and returns their replies in order."""
+    replies, unsent = [None] * len(requests), enumerate(requests)
+
+    async def run_client():
+        send = await connect()
+        for number, request in unsent:
+            replies[number] = await send(request)
+
+    await asyncio.gather(*(run_client() for _ in range(connections)))
+    return replies
+
+
 async def wait_for_tokens(address, count):
     while len(tokens.get(address, [])) < count:
         await asyncio.sleep(0.05)
@@ -75,26 +95,41 @@ async def add_and_request_token(send, address):
     return await wait_for_tokens(address, 1)
 
 
-@contextlib.asynccontextmanager
-async def running_server():
-    """Runs the server in the current folder, and leaves its output there in "log" and "printed"."""
-    await asyncio.start_server(relay, "127.0.0.1", PORT + 1)
+async def start_server(log):
     settings = {
         "STAFF_KEYS": f"sam:{STAFF_KEY}",
         "SMTP": f"127.0.0.1:{PORT + 1}",
         "MAIL_FROM": "accounts@example.com",
     }
-    with open("log", "w") as log:
-        server = await asyncio.create_subprocess_exec(
-            os.environ["PROGRAM"], "--listen", f"127.0.0.1:{PORT}",
-            env=os.environ | settings, stdout=asyncio.subprocess.PIPE, stderr=log,
-        )
+    server = await asyncio.create_subprocess_exec(
+        os.environ["PROGRAM"], "--listen", f"127.0.0.1:{PORT}",
+        env=os.environ | settings, stdout=asyncio.subprocess.PIPE, stderr=log,
+    )
+    assert (await server.stdout.readline()).startswith(b"listening on")
+    return server
+
+
+@contextlib.asynccontextmanager
+async def running_server():
+    """Runs the server in the current folder, and leaves its output there in "log" and "printed".
+    Yields a function that kills it and starts it again.
+    """
+    async def restart():
+        nonlocal server
+        server.kill()
+        await server.wait()
+        server = await start_server(log)
+
+    listener = await asyncio.start_server(relay, "127.0.0.1", PORT + 1, backlog=1000)
+    log = open("log", "w")
+    server = await start_server(log)
     try:
-        assert (await server.stdout.readline()).startswith(b"listening on")
-        yield
+        yield restart
     finally:
         server.terminate()
         output, _ = await server.communicate()
+        listener.close()
+        log.close()
         Path("printed").write_bytes(output)
         print(Path("log").read_text())
     assert server.returncode == 0
