@@ -54,13 +54,16 @@ async def take_mails(reader, writer):
 
 
 async def connect():
-    """Returns a function that sends one request on a new connection, and returns its reply."""
+    """Returns a function that sends one request on a new connection, and returns its reply. Its
+    `close` hangs up.
+    """
     reader, writer = await asyncio.open_connection("127.0.0.1", PORT)
 
     async def send(request):
         writer.write(f"{request}\n".encode())
         return (await reader.readline()).decode().rstrip("\n")
 
+    send.close = writer.close
     return send
 
 
@@ -72,6 +75,7 @@ async def send_all(requests, connections=200):
         send = await connect()
         for number, request in unsent:
             replies[number] = await send(request)
+        send.close()
 
     await asyncio.gather(*(run_client() for _ in range(connections)))
     return replies
