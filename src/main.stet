@@ -11,6 +11,7 @@ import server/listener
 import server/saved_state
 import ./accounts { Account }
 import ./commands
+import ./old_queues
 import ./order { Order }
 import ./outbox
 import ./resets
@@ -65,6 +66,7 @@ fn main() {
           _ = tasks.all(
             () => resets.run_queues(mailer),
             () => outbox.run(mailer),
+            old_queues.run,
             state.forget_expired_tokens,
             state.delete_removed_accounts,
           )

@@ -1,14 +1,17 @@
 // These tests run the real main on a simulated network, disk and clock.
 import error
 import net
+import runtime
 import sim
 import tasks
 import time
 import server/jobs
+import server/rules
 import server/scenarios {
   checkpoint, kill, move_clock, power_loss, send_sigterm, set_disk_fault, set_peer, start,
   stored_rows, wait, write_bytes,
 }
+import ./address { Address }
 import ./picky_relay { PickyRelay, Refusal, Stage }
 
 with scenarios, PickyRelay = picky_relay.new()
@@ -343,6 +346,43 @@ test "however the relay fails for up to nine minutes, a token that works follows
     scenarios.close("front end")
     expect tokens_sent(ann).size == lost + 1
     expect tokens_sent(ann).last() is some(token) and confirm(ann, token) == "OK"
+  })
+}
+
+test "a token's mail is tried for an hour, and then given up" {
+  with_accounts(() => {
+    (outage, count) = each((59m, 1), (66m, 0))
+    since = checkpoint()
+    set_peer("relay", :down)
+    reset(ann)
+    wait(outage, jumps: 66)
+    set_peer("relay", :ok)
+    wait(1h, jumps: 12)
+    expect tokens_sent(ann).size == count and since.was_logged("given up") == (count == 0)
+  })
+}
+
+test "a mail that's waiting goes even if the clock is set back" {
+  with_accounts(() => {
+    set_peer("relay", :status(451))
+    reset(ann)
+    move_clock(-each(30s, 4m, 6m, 24h * 365))
+    set_peer("relay", :ok)
+    wait(10m)
+    scenarios.close("front end")
+    expect tokens_sent(ann) is [token] and confirm(ann, token) == "OK"
+  })
+}
+
+test "a mail isn't sent again because the store can't save that it went" {
+  with_accounts(() => {
+    set_peer("relay", :slow(5s))
+    reset(ann)
+    set_disk_fault(each(:full, :error))
+    wait(1m)
+    set_disk_fault(:ok)
+    wait(20m, jumps: 20)
+    expect tokens_sent(ann).size == 1
   })
 }
 
@@ -939,6 +979,52 @@ test "no refusal that ends within its hour, and its three tokens, loses a token'
   })
 }
 
+// ## Backlogs
+
+fn customer(number: Int) -> Text { "customer{number}@example.com" }
+
+// Sends this command for each of the first `count` customers, all at once.
+fn tell_customers(count: Size, command: Str) {
+  key: Text = if command == "RESET" { "" } else { " {staff_key}" }
+  for socket in send_all(List.filled_by(count, i => "{command} {customer(i)}{key}")) {
+    expect next_reply(socket) == "OK\n"
+  }
+}
+
+type BacklogSize = Int where 1 <= it <= 40
+type Requested = Int where 0 <= it <= 3
+
+// A scene's memory has no limit, so this only tells the store that it's full. test/backlog.py does
+// fill it.
+test "a spell of full memory refuses every address alike, and loses no mail that's owed" (
+  customers: BacklogSize,
+  requests: Requested,
+  has_notices: Bool,
+  is_restarted: Bool,
+) {
+  with_picky_relay(() => {
+    tell_customers(customers, "ADD")
+    refuse(:greeting, "421 Down")
+    if has_notices {
+      for command in ["LOCK", "UNLOCK"] { tell_customers(customers, command) }
+    }
+
+    for _ in 0..requests { tell_customers(customers, "RESET") }
+    runtime.simulate_memory_shortage(true)
+    expect reset_all().all(reply => reply == "ERR unavailable")
+    wait(10s)
+    if is_restarted { crash([]) }
+    PickyRelay.mend()
+    wait(1m)
+    runtime.simulate_memory_shortage(false)
+    wait(15m, jumps: 15)
+    for i in 0..customers {
+      expect tokens_taken(customer(i)).size == requests
+      expect notices_taken(customer(i)) == if has_notices { [locked, unlocked] } else { [] }
+    }
+  })
+}
+
 // ## Removing
 
 test "a removal ends the password and the token for good, even if the address is added again" {
@@ -1081,31 +1167,51 @@ test "a request whose mail never went doesn't keep a removed address in the data
   })
 }
 
-// This stands for the queue in which earlier builds kept a token's mail.
+// These stand for the queues in which earlier builds kept their mail.
 data Mails {}
 Mails is jobs.Queue { name = "mails" }
 
-// With EARLIER set, this first leaves what an earlier build would have of a mail that it gave up.
+data Notices {}
+Notices is jobs.Queue { name = "notices" }
+
+// With EARLIER set, this first leaves the jobs that an earlier build would have: one that it gave
+// up, a token for Ann and the notice of a lock for Bo.
 fn upgraded_main() -> u8 {
   if Env.get("EARLIER") is not none {
-    give_up_mail() catch e { panic("can't save a job: {e}") }
+    leave_old_jobs() catch e { panic("can't save a job: {e}") }
   }
 
   main()
 }
 
-fn give_up_mail() {
+fn leave_old_jobs() {
   with saved_state.Store = database.open() {
     database.upkeep().run(() => {
       state.change_queues(database, tx => Mails {}.add(edit tx, nobody, nobody))
       _ = tasks.within(1s, () => {
         Mails {}.run_calls(database, :exact, _ => fail jobs.give_up(error.other("refused")))
       })
+
+      database.change(rules.no_caller(), (saved, tx) => {
+        Mails {}.add(edit tx, ann, ann)
+        saved.set_locked(Address(bo), true, tx.now)
+        Notices {}.add(edit tx, bo, bo)
+      })
     })
   }
 }
 
-test "nor does a mail that an earlier build gave up" {
+test "the mail that an earlier build left waiting is sent" {
+  scenarios.run(upgraded_main, settings: settings(), () => {
+    for address in [ann, bo] { expect add(address) == "OK" }
+    start(["EARLIER=1"])
+    wait(1m)
+    expect notices_sent(bo) == [locked]
+    expect tokens_sent(ann) is [token] and confirm(ann, token) == "OK"
+  })
+}
+
+test "a mail that an earlier build gave up doesn't keep its address in the data" {
   scenarios.run(upgraded_main, settings: settings(), () => {
     since = checkpoint()
     start(["EARLIER=1"])

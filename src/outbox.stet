@@ -1,19 +1,16 @@
-// Mails the notices that wait in each account, through two saved queues. A change joins the first,
-// whatever its address. If that account has notices, it's then given one job in the second, which
-// mails the oldest, and is followed by another until none is left. That keeps them in order.
+// Mails the notices that wait in each account. A change joins a saved queue, whatever its address.
+// If that account has notices, it's then given one mail in the backlog, which is for the oldest,
+// and is followed by another until none is left. That keeps them in order.
 import tasks
 import server/jobs
 import server/saved_state
 import ./address { Address }
+import ./courier
 import ./state { database, State }
 import ./tokens { Mailer }
 
 data Changes {}
 Changes is jobs.Queue { name = "changes" }
-
-// This is apart from the tokens' queues, so that a notice never holds up a token.
-data Notices {}
-Notices is jobs.Queue { name = "notices" }
 
 // No job is given up, since that would strand its account's notices.
 const options = jobs.Options { max_concurrent: 8, waits: jobs.doubling(1s, 5m), give_up: :not_ever }
@@ -25,38 +22,30 @@ pub fn schedule(edit tx: saved_state.Tx, address: Address) {
   Changes {}.add(edit tx, Str(address), Text(address))
 }
 
-// Works through both queues until the server stops.
+// Runs until the server stops.
 pub fn run(mailer: Mailer) {
   _ = tasks.all(
     () => Changes {}.run(
       database,
       :exact,
       _ => {},
-      (state, tx, address, _) => {
-        if Notices {}.count_for(tx, address) == 0 {
-          queue_next(state, edit tx, address_of(address))
-        }
-      },
+      (state, tx, address, _) => queue_next(edit state, edit tx, Address(address)),
       options,
     ),
-    () => Notices {}.run(
-      database,
-      :peer_per_owner,  // so that one account's trouble doesn't slow another's notices
-      job => mail_oldest(mailer, address_of(job.value)),
-      (state, tx, address, _) => {
-        state.forget_oldest_notice(address_of(address))
-        queue_next(state, edit tx, address_of(address))
+    () => courier.run(
+      :notice,
+      address => mail_oldest(mailer, address),
+      (state, tx, address) => {
+        state.forget_oldest_notice(address)
+        queue_next(edit state, edit tx, address)
       },
-      options,
     ),
   )
 }
 
-fn address_of(text: Str) -> Address { Address.of(text) else panic("only addresses are queued") }
-
-fn queue_next(state: State, edit tx: saved_state.Tx, address: Address) {
-  if state.oldest_notice(address) is not none {
-    Notices {}.add(edit tx, Str(address), Text(address))
+pub fn queue_next(edit state: State, edit tx: saved_state.Tx, address: Address) {
+  if state.oldest_notice(address) is not none and not state.backlog.has(:notice, address) {
+    courier.post(edit state, edit tx, :notice, address)
   }
 }
 
@@ -67,6 +56,6 @@ fn mail_oldest(mailer: Mailer, address: Address) {
 
   claim if succeeds { Mailer.send_notice returned _ }
 
-  notice = database.state().oldest_notice(address) else panic("only this job removes the notice")
+  notice = database.state().oldest_notice(address) else panic("only this mail removes the notice")
   mailer.send_notice(address, notice)
 }

@@ -1,12 +1,12 @@
-// Turns reset requests into mail, through two saved queues. Every request joins the first, whatever
-// its address, and that's all that its reply waits for. Only then is the account looked up, and a
-// mail added to the second.
+// Turns reset requests into mail. Every request joins a saved queue, whatever its address, and
+// that's all that its reply waits for. Only then is the account looked up, and a mail added to the
+// backlog.
 import error
 import tasks
 import server/jobs
 import server/saved_state
-import server/store
 import ./address { Address }
+import ./courier
 import ./state { database }
 import ./throttle { Throttle }
 import ./tokens { Mailer }
@@ -19,20 +19,9 @@ const everyone = "everyone"
 data Requests {}
 Requests is jobs.Queue { name = "requests" }
 
-data Mails {}
-Mails is jobs.Queue { name = "mails" }
-
 // The removed addresses that the throttle has yet to forget.
 data Removals {}
 Removals is jobs.Queue { name = "removals" }
-
-// An account's mails go one at a time, so that the last to be sent has the token that works. One
-// that's given up isn't kept, since it has the address.
-const mail_options = jobs.Options {
-  max_concurrent_per_owner: 1,
-  give_up: :after(1h),
-  keep_given_up_for: 0s,
-}
 
 // Saves a request. Nothing here may depend on the accounts, since the caller can see it fail.
 pub fn request(address: Address) {
@@ -67,37 +56,13 @@ pub fn run_queues(mailer: Mailer) {
       database,
       :exact,
       job => admit(address_of(job)),
-      (_, tx, address, is_admitted) => {
-        if is_admitted { Mails {}.add(edit tx, address, address) }
+      (state, tx, address, is_admitted) => {
+        if is_admitted { courier.post(edit state, edit tx, :token, Address(address)) }
       },
     ),
-    () => Mails {}.run_calls(
-      database,
-      :one_peer,
-      job => mail_token(mailer, address_of(job)),
-      mail_options,
-    ),
+    () => courier.run(:token, address => mail_token(mailer, address), (_, _, _) => {}),
     () => Removals {}.run_calls(database, :exact, job => Throttle.forget(address_of(job))),
-    delete_given_up_mails,
   )
-}
-
-// Earlier builds kept these for 30 days, each with its address.
-fn delete_given_up_mails() {
-  while database.jobs().count_given_up(Mails {}) > 0 and tasks.sleep(10s) is :woke {
-    delete_some_given_up_mails() catch e {
-      Log.line("can't delete the mails that were given up: {e}")
-    }
-  }
-}
-
-fn delete_some_given_up_mails() {
-  failed = store.read_state(database.jobs(), all => all.stuck(Mails {}, most: 1_000))
-  state.change_queues(database, tx => {
-    for job in failed {
-      if job.is_given_up { Mails {}.cancel(edit tx, job) }
-    }
-  })
 }
 
 fn address_of(job: jobs.Job<Text>) -> Address {

@@ -7,6 +7,7 @@ import server/saved_state
 import server/store
 import ./accounts { Account }
 import ./address { Address }
+import ./backlog { Backlog }
 import ./notices { Notice }
 import ./tokens { Digest }
 
@@ -22,6 +23,7 @@ pub AccountIndexes is store.Indexes<Address, Account> {
 
 pub type State {
   accounts: store.Table<Address, Account, store.InMemory, AccountIndexes> = store.Table(),
+  pub backlog: Backlog = Backlog(),
 }
 
 pub State is store.Tables
@@ -195,7 +197,10 @@ pub fn save_token(address: Address, digest: Digest) -> Bool {
       and saved_state.Database<State>.change<Bool> returned result
   }
 
-  database.change(rules.no_caller(), (state, tx) => state.issue(address, digest, tx.now))
+  database.change(rules.no_caller(), (state, tx) => {
+    tx.allow_when_full()  // Otherwise a backlog that had filled memory could never be sent.
+    state.issue(address, digest, tx.now)
+  })
 }
 
 pub fn State.accepts(self, address: Address, digest: Digest, now: Moment) -> Bool {
@@ -266,5 +271,6 @@ fn delete_account(edit state: State, edit tx: saved_state.Tx, address: Address) 
 
   if state.accounts.get(address) is some(account) and account.can_delete(tx.now) {
     state.accounts.remove(address)
+    state.backlog.remove_all(:token, address)  // A long backlog may not have got to it yet.
   }
 }

@@ -69,3 +69,15 @@ test "a removed account is only deleted once its tokens are an hour old and its 
   expect is_allowed_after(before, state => state.accounts.remove(ann))
     == (token_age == 1h and not has_notice)
 }
+
+test "deleting an account deletes any token's mail that's still waiting for it" {
+  var state = State {}, tx = saved_state.fake_tx("", noon)
+  state.add_account(ann)
+  for address in [ann, bo] {
+    state.backlog.add(:token, address, backlog.Mail { due: noon })
+  }
+
+  state.remove_account(ann, noon - 1h)
+  delete_account(edit state, edit tx, ann)
+  expect not state.backlog.has(:token, ann) and state.backlog.has(:token, bo)
+}

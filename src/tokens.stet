@@ -5,7 +5,6 @@ import error
 import settings
 import sha256
 import smtp
-import server/jobs
 import server/mail
 import ./address { Address }
 import ./notices { Notice }
@@ -85,7 +84,7 @@ pub fn Mailer.send_new_token(self, to: Address) {
     was_issued
   })
 
-  require_sent(verdict, was_issued)
+  if verdict is not :done(_) { fail reason_to_retry(verdict, was_issued) }
 }
 
 // Makes one try at mailing a notice. It returns once there's no need for another, because the relay
@@ -119,20 +118,19 @@ pub fn Mailer.send_notice(self, to: Address, notice: Notice) {
     :rejected(receipt) | :retry(receipt) if is_old and receipt.code >= 500 => {
       Log.line("dropped a notice to {to}, refused with {receipt.code}: {notice.event.subject}")
     }
-    unsent => require_sent(mail.verdict(unsent), used_token: false)
+    unsent => fail reason_to_retry(mail.verdict(unsent), used_token: false)
   }
 }
 
-// No verdict is final, not even `:give_up`.
-fn require_sent(take verdict: error.Verdict<Text>, used_token: Bool) {
-  // As `:retry`, the wait delays only this mail. In a plain failure, it would pause the whole
-  // queue.
-  jobs.require_sent(match verdict {
-    :done(_) => verdict
-    :retry(_) | :busy(_) if not used_token => verdict
+// Returns a failure whose `wait` is the least time until the next try. No verdict is final, not
+// even `:give_up`.
+fn reason_to_retry(take verdict: error.Verdict<Text>, used_token: Bool) -> error.Error {
+  match verdict {
+    :done(_) => panic("a mail that was sent isn't tried again")
+    :retry(e) | :busy(e) if not used_token => e
     :retry(e) | :busy(e) | :give_up(e, _) | :outcome_unknown(e) =>
-      :retry(error.with_retry_after(e, long_wait))
-  })
+      error.with_retry_after(e, long_wait)
+  }
 }
 
 test "each token is new, and only its own text has its digest" {

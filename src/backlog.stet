@@ -1,0 +1,108 @@
+// The mail that's waiting to be sent, and when each is next tried. courier.stet sends it.
+//
+// A queue of server/jobs won't do. Its jobs are several times the size and grow as they fail, and
+// once they've filled memory it has no room to work through them.
+import server/store
+import ./address { Address }
+
+// `tried_for` is how long such a mail may keep failing before it's dropped.
+pub table Kind | tried_for: Duration? {
+  token        | 1h
+  notice       | none
+}
+
+// The waits between a mail's tries double from the first of these to the second.
+const shortest_wait = 1s
+pub const longest_wait = 5m
+
+// No mail is put off for this long, so one that's due later was queued by a clock that was fast.
+const horizon = longest_wait * 2
+
+// What a mail says is only worked out as it's tried.
+pub data Mail { due: Moment, failing_since: Moment? = none }
+
+// How long until it should be tried, which is zero or less once it's due.
+pub fn Mail.wait(self, now: Moment) -> Duration {
+  if @due >= now + horizon { 0s } else { @due - now }
+}
+
+// Returns the mail as it should wait for its next try, or none if this one was its last.
+pub fn Mail.after_failure(
+  self,
+  kind: Kind,
+  began: Moment,
+  ended: Moment,
+  least_wait: Duration,
+) -> Mail? {
+  // Only a token's mail is dropped, and only by a try that began an hour after its first failure.
+  claim if result is none {
+    kind is :token and began - min(@failing_since else ended, ended) >= 1h
+  }
+
+  since = min(@failing_since else ended, ended)
+  if kind.tried_for is some(limit) and began - since >= limit { return none }
+  wait = min(max(max(ended - since, least_wait), shortest_wait), longest_wait)
+  Mail { due: ended + wait, failing_since: since }
+}
+
+// One address's mail of one kind, whose row has the kind's name and the address as its key.
+data Mails { all: List<Mail> = [] }
+
+fn Mails.soonest(self) -> Mail {
+  @all.min_by(mail => mail.due) else panic("a row is removed with its last mail")
+}
+
+data MailIndexes { due: store.Index<(Text, Moment)> }
+
+MailIndexes is store.Indexes<(Text, Address), Mails> {
+  fn add_keys(edit self, id: (Text, Address), mails: Mails) {
+    @due.add((id.0, mails.soonest().due))
+  }
+}
+
+pub type Backlog {
+  mails: store.Table<(Text, Address), Mails, store.InMemory, MailIndexes> = store.Table(),
+}
+
+pub Backlog is store.Tables { may edit }
+
+pub fn Backlog.new() -> Backlog { Backlog {} }
+
+pub fn Backlog.has(self, kind: Kind, to: Address) -> Bool { @mails.has((kind.name, to)) }
+
+pub fn Backlog.add(edit self, kind: Kind, to: Address, mail: Mail) {
+  var mails = @mails.get((kind.name, to)) else Mails {}
+  mails.all.push(mail)
+  @mails.put((kind.name, to), mails)
+}
+
+// Returns false if the mail has gone already.
+pub fn Backlog.remove(edit self, kind: Kind, to: Address, mail: Mail) -> Bool {
+  var mails = @mails.get((kind.name, to)) else return false
+  position = mails.all.find(mail) else return false
+  _ = mails.all.remove(position)
+  if mails.all.is_empty() { @remove_all(kind, to) } else { @mails.put((kind.name, to), mails) }
+  true
+}
+
+pub fn Backlog.remove_all(edit self, kind: Kind, to: Address) { @mails.remove((kind.name, to)) }
+
+// How many addresses have mail of this kind waiting.
+pub fn Backlog.count(self, kind: Kind) -> Int { @mails.count_under(kind.name) }
+
+// Returns the mail to try next, of those whose address `is_free`. It may not be due yet.
+pub fn Backlog.next(
+  self,
+  kind: Kind,
+  now: Moment,
+  is_free: fn(Address) -> Bool,
+) -> (Address, Mail)? {
+  for start in [now + horizon, Moment.epoch()] {
+    for row in @mails.all_by(it => it.due).under(kind.name).from((kind.name, start)) {
+      (_, to) = row.key()
+      if is_free(to) { return (to, row.value().soonest()) }
+    }
+  }
+
+  none
+}

@@ -1,0 +1,143 @@
+// Tries each mail in the backlog as it falls due, and saves how that went.
+import error
+import tasks
+import server/rate
+import server/rules
+import server/saved_state
+import ./address { Address }
+import ./backlog { Kind, Mail }
+import ./state { database, State }
+
+const max_tries_at_once = 8
+
+// A try that fails keeps its place for this long, to go easy on a relay that's in trouble.
+const rest_after_failure = 1s
+
+// Nothing says when the machine's clock has been set, so a wait for a mail's time is no longer.
+const clock_check_period = 1s
+
+// An outage mustn't fill the log.
+const failure_logs = rate.Rate { name: "mail failure logs", n: 10, per: 1m }
+
+// ## Taking turns
+
+const turn_ended = tasks.Notify.new()
+
+// An address's mails go one at a time, so that the last to be sent has the token that works.
+shared port Sending = Addresses { is_free, start, end }
+
+type Addresses { busy: Set<Address> = Set() }
+
+fn Addresses.is_free(self, to: Address) -> Bool { not @busy.has(to) }
+
+fn Addresses.start(edit self, to: Address) { _ = @busy.add(to) }
+
+fn Addresses.end(edit self, to: Address) {
+  _ = @busy.swap_remove(to)
+  turn_ended.wake_all()
+}
+
+unique type Turn { to: Address, mail: Mail } cleanup Sending.end(to)
+
+// Adds a mail to the backlog. This finishes what a request began, so full memory doesn't stop it.
+pub fn post(edit state: State, edit tx: saved_state.Tx, kind: Kind, to: Address) {
+  tx.allow_when_full()
+  state.backlog.add(kind, to, Mail { due: tx.now })
+}
+
+// Works through one kind of mail until the server stops. `send` makes one try, and fails if there
+// should be another, no sooner than its failure's `wait`. Otherwise `on_done` runs once, in the
+// change that removes the mail.
+pub fn run(
+  kind: Kind,
+  send: concurrent fn(Address) fails error.Error,
+  on_done: saved_state.EditWith<State, Address>,
+) {
+  with Sending = Addresses {} {
+    tasks.workers(
+      max_tasks: max_tries_at_once,
+      () => next_turn(kind),
+      turn => {
+        began = Clock.now()
+        try_isolated(() => send(turn.to)) catch failure {
+          if not tasks.is_canceled() { put_off(kind, turn, began, failure) }
+          return
+        }
+
+        (to, mail) = (turn.to, turn.mail)
+        save((state, tx) => {
+          if state.backlog.remove(kind, to, mail) { on_done(edit state, edit tx, to) }
+        })
+      },
+    )
+  }
+}
+
+// Waits until a mail is due whose address has no other being tried.
+fn next_turn(kind: Kind) -> tasks.Next<Turn> {
+  while not tasks.is_canceled() {
+    now = Clock.now()
+    var wait = clock_check_period
+    if database.state().backlog.next(kind, now, to => Sending.is_free(to)) is some((to, mail)) {
+      if mail.wait(now) <= 0s {
+        Sending.start(to)
+        return :ok(Turn { to, mail })
+      }
+
+      wait = min(wait, mail.wait(now))
+    }
+
+    tasks.cancel_on_wake(turn_ended, () => wait_for_new_mail(kind, wait))
+  }
+
+  :done
+}
+
+fn wait_for_new_mail(kind: Kind, timeout: Duration) {
+  // A watch is due once a change writes any row that its test has read.
+  watch = database.watch(state => state.backlog.count(kind) < 0) catch _ {
+    _ = tasks.sleep(timeout)
+    return
+  }
+
+  _ = watch.key.wait_until(timeout, () => watch.is_due())
+}
+
+// ## Saving what came of a try
+
+// A try that panics or runs out of memory may have used up a token, so it isn't repeated soon.
+fn try_isolated(attempt: concurrent fn() fails error.Error) {
+  tasks.isolated(attempt) catch tasks.StopReport(report) {
+    fail error.with_retry_after(error.other("the try was stopped: {report}"), backlog.longest_wait)
+  }
+}
+
+fn put_off(kind: Kind, take turn: Turn, began: Moment, failure: error.Error) {
+  (to, mail) = (turn.to, turn.mail)
+  retry = mail.after_failure(kind, began, Clock.now(), failure.wait())
+  save((state, _) => {
+    if state.backlog.remove(kind, to, mail) and retry is some(later) {
+      state.backlog.add(kind, to, later)
+    }
+  })
+
+  _ = take turn
+  outcome: Literal = if retry is none { "was given up" } else { "will be tried again" }
+  if rate.spend(failure_logs, outcome, 1) { Log.line("a {kind}'s mail {outcome}: {failure}") }
+  _ = tasks.sleep(rest_after_failure)
+}
+
+// Keeps on until the change is saved or the server stops, so that trouble with the store doesn't
+// repeat a mail. A change that fails may have been saved, so `change` has to be safe to repeat.
+fn save(change: saved_state.Edit<State>) {
+  loop {
+    as_cleanup(() => database.change(rules.no_caller(), (state, tx) => {
+      tx.allow_when_full()
+      change(edit state, edit tx)
+    })) catch _ {  // The store logs why.
+      if tasks.sleep(1s) is :woke { continue }
+    }
+
+    return
+  }
+}
