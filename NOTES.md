@@ -39,6 +39,6 @@
 - The order of replies is kept for the whole server, so one slow request delays everyone's. A request that has to queue for 2 seconds gets `ERR unavailable`. So a flood of wrong passwords delays all replies by about that long. A stalled disk can delay them for longer.
 - A request that's sent before the last one on its connection is answered has only arrived once that reply has left. So another connection's later request can overtake it, a connection gets ten replies a second at most, and a shutdown can leave the rest of a long batch unanswered.
 - Differences in timing are hidden only as far as holding each reply for 100 ms hides them. Mailing can still move other replies a little, and a stranger can overload the server to get past the hold, as README.md describes.
-- While 100,000 reset requests are waiting to be looked up, any other gets `ERR unavailable`.
+- While 100,000 reset requests are waiting to be looked up, any other gets `ERR unavailable`. So does any RESET that could take the data past 72% of the memory limit, or all memory in use past 80%, counting a kilobyte for each that's waiting. An account that's been reset holds more memory for an hour, so after a flood of real resets on a server with little to spare, RESET and LOCK can be refused for that long.
 - The server closes a connection with no reply if a line is too long, if a line takes 30 seconds to arrive, if the client is idle for 5 minutes, if its unread replies block it for a minute, or if its first line looks like an HTTP request, as `LOGIN address HTTP/1.1` does.
 - The server won't start with `SMTP=log`, which would put tokens in the log.

@@ -9,7 +9,7 @@ import sys
 from pathlib import Path
 
 sys.path.append(str(Path(__file__).parent.parent / "test"))
-from harness import STAFF_KEY, connect, running_server
+from harness import STAFF_KEY, connect, running_server, wait_for_tokens
 
 CLIENTS = [300, 100, 30, 10, 1]
 REQUESTS = [
@@ -47,6 +47,10 @@ async def main():
         ]:
             assert await send(f"{request} {STAFF_KEY}") == "OK"
         await add_until_full()
+
+        # A server that can take no more accounts still resets their passwords.
+        assert await send(f"RESET {known}") == "OK"
+        await wait_for_tokens(known, 1)
 
         for request in REQUESTS:
             addresses = [known, locked, removed, long_address()]

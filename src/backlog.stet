@@ -45,8 +45,14 @@ pub fn Mail.after_failure(
   Mail { due: ended + wait, failing_since: since }
 }
 
-// One address's mail of one kind, whose row has the kind's name and the address as its key.
-data Mails { all: List<Mail> = [] }
+// One address's mail of one kind, whose row has the kind's name and the address as its key. `room`
+// only holds the memory that the address's token will need, so that sending a backlog never takes
+// more than keeping it did.
+data Mails { all: List<Mail> = [], room: List<u8> = [] }
+
+// The most that a token adds to its account, and to an index that repeats the address in pages that
+// may be half empty.
+fn token_bytes(to: Address) -> Size { 128 + 2 * Str(to).size }
 
 fn Mails.soonest(self) -> Mail {
   @all.min_by(mail => mail.due) else panic("a row is removed with its last mail")
@@ -73,14 +79,21 @@ pub fn Backlog.has(self, kind: Kind, to: Address) -> Bool { @mails.has((kind.nam
 pub fn Backlog.add(edit self, kind: Kind, to: Address, mail: Mail) {
   var mails = @mails.get((kind.name, to)) else Mails {}
   mails.all.push(mail)
+  if kind is :token { mails.room = List.filled(token_bytes(to), u8(0)) }
   @mails.put((kind.name, to), mails)
 }
 
-// Returns false if the mail has gone already.
-pub fn Backlog.remove(edit self, kind: Kind, to: Address, mail: Mail) -> Bool {
+// Call this in the change that issues a token.
+pub fn Backlog.free_room(edit self, to: Address) {
+  _ = @mails.update((Kind.token.name, to), mails => mails.room.clear())
+}
+
+// Removes a mail that's been tried, and adds any retry. Returns false if it has gone already.
+pub fn Backlog.settle(edit self, kind: Kind, to: Address, mail: Mail, retry: Mail?) -> Bool {
   var mails = @mails.get((kind.name, to)) else return false
   position = mails.all.find(mail) else return false
   _ = mails.all.remove(position)
+  if retry is some(later) { mails.all.push(later) }
   if mails.all.is_empty() { @remove_all(kind, to) } else { @mails.put((kind.name, to), mails) }
   true
 }

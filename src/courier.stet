@@ -66,7 +66,7 @@ pub fn run(
 
         (to, mail) = (turn.to, turn.mail)
         save((state, tx) => {
-          if state.backlog.remove(kind, to, mail) { on_done(edit state, edit tx, to) }
+          if state.backlog.settle(kind, to, mail, retry: none) { on_done(edit state, edit tx, to) }
         })
       },
     )
@@ -115,26 +115,22 @@ fn try_isolated(attempt: concurrent fn() fails error.Error) {
 fn put_off(kind: Kind, take turn: Turn, began: Moment, failure: error.Error) {
   (to, mail) = (turn.to, turn.mail)
   retry = mail.after_failure(kind, began, Clock.now(), failure.wait())
-  save((state, _) => {
-    if state.backlog.remove(kind, to, mail) and retry is some(later) {
-      state.backlog.add(kind, to, later)
-    }
-  })
-
+  save((state, _) => { _ = state.backlog.settle(kind, to, mail, retry) })
   _ = take turn
   outcome: Literal = if retry is none { "was given up" } else { "will be tried again" }
   if rate.spend(failure_logs, outcome, 1) { Log.line("a {kind}'s mail {outcome}: {failure}") }
   _ = tasks.sleep(rest_after_failure)
 }
 
-// Keeps on until the change is saved or the server stops, so that trouble with the store doesn't
-// repeat a mail. A change that fails may have been saved, so `change` has to be safe to repeat.
+// Keeps on until the change is saved or the server stops, so that a bad disk or a lack of memory
+// doesn't repeat a mail. A change that fails may have been saved, so `change` has to be safe to
+// repeat.
 fn save(change: saved_state.Edit<State>) {
   loop {
-    as_cleanup(() => database.change(rules.no_caller(), (state, tx) => {
+    as_cleanup(() => tasks.isolated(() => database.change(rules.no_caller(), (state, tx) => {
       tx.allow_when_full()
       change(edit state, edit tx)
-    })) catch _ {  // The store logs why.
+    }))) catch _ {  // The store or the runtime logs why.
       if tasks.sleep(1s) is :woke { continue }
     }
 

@@ -386,6 +386,18 @@ test "a mail isn't sent again because the store can't save that it went" {
   })
 }
 
+test "a token takes only the memory that was set aside when its request was taken" {
+  with_accounts(() => {
+    set_peer("relay", :down)
+    reset(ann)
+    runtime.simulate_memory_shortage(true)
+    set_peer("relay", :ok)
+    wait(1m)
+    runtime.simulate_memory_shortage(false)
+    expect tokens_sent(ann) is [token] and confirm(ann, token) == "OK"
+  })
+}
+
 test "the wait after one account's lost mail doesn't hold up another's" {
   with_accounts(() => {
     set_peer("relay", :drop)

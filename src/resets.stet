@@ -2,6 +2,7 @@
 // that's all that its reply waits for. Only then is the account looked up, and a mail added to the
 // backlog.
 import error
+import runtime
 import tasks
 import server/jobs
 import server/saved_state
@@ -12,6 +13,15 @@ import ./throttle { Throttle }
 import ./tokens { Mailer }
 
 const max_waiting_requests = 100_000
+
+// Requests stop short of the shares of memory at which the store refuses changes (75%, of data
+// alone) and tasks are stopped (88%), so that those which were taken can be finished. Staff are
+// refused from 70%, so a server that's full of accounts still takes some.
+const max_data_percent = 72
+const max_total_percent = 80
+
+// What a request may yet add to memory as it becomes a token, if it has the longest address.
+const bytes_per_request = 1_024
 
 // All requests have this one owner, so that their queue can be counted.
 const everyone = "everyone"
@@ -28,17 +38,35 @@ pub fn request(address: Address) {
   claim never uses saved_state.Store except [state.change_queues]
   claim if succeeds { state.change_queues returned _ } else { state.change_queues failed _ }
 
+  capacity = queue_capacity()
   state.change_queues(database, tx => {
     // Only a full queue refuses a request.
-    claim fails == (Requests {}.count_for(old tx, everyone) >= max_waiting_requests)
+    claim fails == (Requests {}.count_for(old tx, everyone) >= capacity)
     claim if succeeds { jobs.Queue.add<Requests> called }
 
-    if Requests {}.count_for(tx, everyone) >= max_waiting_requests {
-      fail error.unavailable("too many reset requests are waiting")
+    if Requests {}.count_for(tx, everyone) >= capacity {
+      fail error.unavailable("too many reset requests are waiting, or memory is nearly full")
     }
 
     Requests {}.add(edit tx, everyone, Text(address))
   })
+}
+
+// How many requests may wait, which is fewer when memory is short.
+fn queue_capacity() -> Int {
+  min(
+    max_waiting_requests,
+    min(
+      requests_that_fit(runtime.read(:memory_long_lived), max_data_percent),
+      requests_that_fit(runtime.read(:memory), max_total_percent),
+    ),
+  )
+}
+
+fn requests_that_fit(bytes_used: Int?, max_percent: Int) -> Int {
+  (some(used), some(limit)) =
+    (bytes_used, runtime.read(:memory_limit)) else return max_waiting_requests
+  (limit / 100 * max_percent - used) / bytes_per_request
 }
 
 // Call this in a change that removes an account, so that its requests don't count against a new
@@ -62,6 +90,7 @@ pub fn run_queues(mailer: Mailer) {
     ),
     () => courier.run(:token, address => mail_token(mailer, address), (_, _, _) => {}),
     () => Removals {}.run_calls(database, :exact, job => Throttle.forget(address_of(job))),
+    () => while tasks.sleep(1m) is :woke { Throttle.forget_expired(Clock.monotonic()) },
   )
 }
 

@@ -199,7 +199,9 @@ pub fn save_token(address: Address, digest: Digest) -> Bool {
 
   database.change(rules.no_caller(), (state, tx) => {
     tx.allow_when_full()  // Otherwise a backlog that had filled memory could never be sent.
-    state.issue(address, digest, tx.now)
+    was_issued = state.issue(address, digest, tx.now)
+    if was_issued { state.backlog.free_room(address) }
+    was_issued
   })
 }
 

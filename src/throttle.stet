@@ -4,7 +4,7 @@
 import ./accounts
 import ./address { Address }
 
-pub shared port Throttle = Windows { allow, give_back, forget }
+pub shared port Throttle = Windows { allow, give_back, forget, forget_expired }
 
 // When each account's requests were allowed, oldest first. A `rate_limit.Window` can't give one
 // back.
@@ -13,7 +13,7 @@ pub type Windows { by_account: Map<Address, List<MonotonicTime>> = Map() }
 pub fn new() -> Windows { Windows {} }
 
 // Counts a request, or returns false if it's over the limit. Pass only the address of an account,
-// since each one's window is kept until it's removed.
+// since each one's window is kept for an hour.
 pub fn Windows.allow(edit self, address: Address, now: MonotonicTime) -> Bool {
   edit times = @by_account.get_or_insert(address, [])
   times.retain(time => now - time < accounts.window)
@@ -29,3 +29,21 @@ pub fn Windows.give_back(edit self, address: Address) {
 }
 
 pub fn Windows.forget(edit self, address: Address) { _ = @by_account.swap_remove(address) }
+
+// Frees the windows in which nothing counts any more, or a flood of requests would leave memory
+// full for good.
+pub fn Windows.forget_expired(edit self, now: MonotonicTime) {
+  size_before = @by_account.size
+  @by_account.retain((_, times) => times.any(time => now - time < accounts.window))
+  if @by_account.size < size_before { @by_account.shrink_to_fit() }
+}
+
+test "a window is freed once its last request is an hour old, and no sooner" {
+  (ann, start) = (Address("ann@example.com"), Clock.monotonic())
+  var windows = new()
+  for time in [start, start + 10m] { expect windows.allow(ann, time) }
+  windows.forget_expired(start + 69m)
+  expect windows.by_account.has(ann)
+  windows.forget_expired(start + 70m)
+  expect windows.by_account.is_empty()
+}

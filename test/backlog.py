@@ -13,9 +13,9 @@ from harness import (
     STAFF_KEY, running_server, send_all, tokens, trouble, wait_for_notices, wait_for_tokens,
 )
 
-ACCOUNTS = 14_000
-BATCH = 2_000
-CONNECTIONS = 100
+ACCOUNTS = 28_000
+BATCH = 4_000
+CONNECTIONS = 200
 
 
 def draw_address(number):
@@ -25,7 +25,7 @@ def draw_address(number):
 
 
 async def fill_memory(addresses):
-    """Sends RESETs and LOCKs until most are refused, and returns how many of each got OK."""
+    """Sends RESETs and LOCKs until most RESETs are refused, and returns how many of each got OK."""
     lockable = addresses[: int(ACCOUNTS * random.uniform(0, 0.3))]
     unlocked = addresses[len(lockable) :]
     accepted = Counter()
@@ -36,8 +36,9 @@ async def fill_memory(addresses):
         requests = [f"{c} {address}" + (f" {STAFF_KEY}" if c == "LOCK" else "") for c, address in asked]
         replies = await send_all(requests, CONNECTIONS)
         assert set(replies) <= {"OK", "ERR unavailable"}, set(replies)
-        accepted.update(request for request, reply in zip(asked, replies) if reply == "OK")
-        if replies.count("OK") < len(replies) / 10:
+        taken = [request for request, reply in zip(asked, replies) if reply == "OK"]
+        accepted.update(taken)
+        if sum(command == "RESET" for command, _ in taken) < BATCH / 10:
             return accepted
 
 
@@ -45,11 +46,11 @@ async def main():
     seed = int(os.environ.get("SEED", random.randrange(1 << 32)))
     print(f"SEED={seed}", flush=True)
     random.seed(seed)
-    os.environ["STET_MEMORY"] = "24M"
+    os.environ["STET_MEMORY"] = "48M"
     addresses = [draw_address(number) for number in range(ACCOUNTS)]
     async with running_server():
         additions = [f"ADD {address} {STAFF_KEY}" for address in addresses]
-        assert set(await send_all(additions, connections=300)) == {"OK"}
+        assert set(await send_all(additions, connections=400)) == {"OK"}
 
         trouble.is_down = True
         accepted = await fill_memory(addresses)
