@@ -995,12 +995,28 @@ test "no refusal that ends within its hour, and its three tokens, loses a token'
 
 fn customer(number: Int) -> Text { "customer{number}@example.com" }
 
-// Sends this command for each of the first `count` customers, all at once.
+// Sends this command for each of the first `count` customers, up to 200 at once.
 fn tell_customers(count: Size, command: Str) {
   key: Text = if command == "RESET" { "" } else { " {staff_key}" }
-  for socket in send_all(List.filled_by(count, i => "{command} {customer(i)}{key}")) {
-    expect next_reply(socket) == "OK\n"
+  for batch in List.filled_by(count, i => Text("{command} {customer(i)}{key}")).chunks(200) {
+    for socket in send_all(batch) { expect next_reply(socket) == "OK\n" }
   }
+}
+
+test "a token comes within five seconds behind 3,000 that the relay won't take, and they follow" {
+  set_time_limit(120s)
+  with_picky_relay(() => {
+    refuse(:recipient, each("450 4.2.0 Mailbox busy", "550 5.1.1 No such user"), to: "customer")
+    for command in ["ADD", "RESET"] { tell_customers(3_000, command) }
+    wait(10s)
+    reset(ann)
+    wait(3s)
+    expect has_working_token(ann)
+
+    PickyRelay.mend()
+    wait(15m, jumps: 15)
+    for i in 0..3_000 { expect tokens_taken(customer(i)).size == 1 }
+  })
 }
 
 type BacklogSize = Int where 1 <= it <= 40

@@ -15,7 +15,10 @@ tokens = {}  # Each recipient's tokens, oldest first.
 notices = {}  # The subjects of each recipient's notices, oldest first.
 
 # A script changes these to change how the relay behaves.
-trouble = SimpleNamespace(is_down=False)
+trouble = SimpleNamespace(
+    is_down=False,
+    busy_reply=None,  # its reply to a recipient that begins with "busy"
+)
 
 
 async def relay(reader, writer):
@@ -37,6 +40,8 @@ async def take_mails(reader, writer):
         reply = "250 ok"
         if line.startswith("RCPT"):
             recipient = re.search("<(.*)>", line)[1]
+            if recipient.startswith("busy") and trouble.busy_reply:
+                reply = trouble.busy_reply
         elif line.startswith("DATA"):
             writer.write(b"354 go on\r\n")
             mail = (await reader.readuntil(b"\r\n.\r\n")).decode()
