@@ -1019,6 +1019,34 @@ test "a token comes within five seconds behind 3,000 that the relay won't take, 
   })
 }
 
+type CrowdSize = Int where 1 <= it <= 250
+type FailureCode = Int where 400 <= it <= 599
+type ReplySeconds = Int where 0 <= it <= 15
+
+// The relay may be slow to refuse, so the crowd gets time for its first tries.
+test "however the relay keeps failing other people's mail, a new token or notice isn't held up" (
+  crowd: CrowdSize,
+  code: FailureCode,
+  seconds: ReplySeconds,
+  is_at_last_line: Bool,
+) {
+  with_picky_relay(() => {
+    stage: Stage = if is_at_last_line { :last_line } else { :recipient }
+    refuse(stage, "{code} No", to: "customer", delay: 1s * seconds)
+    for command in ["ADD", "LOCK", "UNLOCK", "RESET"] { tell_customers(crowd, command) }
+    wait(1s + 1s * seconds * crowd.ceil_div(8))
+
+    // These are spread over the time in which the crowd's mail is tried again.
+    for i in 0..20 {
+      owner = "owner{i}@example.com"
+      expect add(owner) == "OK" and lock(owner) == "OK" and unlock(owner) == "OK"
+      reset(owner)
+      expect tokens_taken(owner).size == 1 and notices_taken(owner) == [locked, unlocked]
+      wait(15s)
+    }
+  })
+}
+
 type BacklogSize = Int where 1 <= it <= 40
 type Requested = Int where 0 <= it <= 3
 
