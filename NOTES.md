@@ -12,6 +12,7 @@
 9. My password is never changed without a notice being queued for me. A removal ends the account, password and all, and has no notice.
 10. Once my account is removed, my old password and token never work again, even if the address is added again.
 11. My notice is never lost to a refusal that ends within a day of its change.
+12. Other people's waiting or refused mail never keeps my token from coming.
 
 ## Other rules
 - Commands and addresses can be in any case. An address has to be ASCII, and mail goes to its lower-case form.

@@ -21,6 +21,8 @@ const horizon = longest_wait * 2
 // What a mail says is only worked out as it's tried.
 pub data Mail { due: Moment, failing_since: Moment? = none }
 
+pub fn Mail.is_retry(self) -> Bool { @failing_since is not none }
+
 // How long until it should be tried, which is zero or less once it's due.
 pub fn Mail.wait(self, now: Moment) -> Duration {
   if @due >= now + horizon { 0s } else { @due - now }
@@ -54,15 +56,26 @@ data Mails { all: List<Mail> = [], room: List<u8> = [] }
 // may be half empty.
 fn token_bytes(to: Address) -> Size { 128 + 2 * Str(to).size }
 
-fn Mails.soonest(self) -> Mail {
-  @all.min_by(mail => mail.due) else panic("a row is removed with its last mail")
+// First tries and retries wait apart, so that mail which keeps failing holds up no new mail.
+pub data Lane { kind: Kind, is_retry: Bool }
+
+fn Lane.key(self) -> Int {
+  2 * Int(@kind) + if @is_retry { 1 } else { 0 }
 }
 
-data MailIndexes { due: store.Index<(Text, Moment)> }
+fn Mails.soonest_in(self, lane: Lane) -> Mail? {
+  @all.filter(mail => mail.is_retry() == lane.is_retry).min_by(mail => mail.due)
+}
+
+data MailIndexes { due: store.Index<(Int, Moment)> }
 
 MailIndexes is store.Indexes<(Text, Address), Mails> {
   fn add_keys(edit self, id: (Text, Address), mails: Mails) {
-    @due.add((id.0, mails.soonest().due))
+    kind = Kind.from_name(id.0) else panic("a key begins with its kind's name")
+    for is_retry in [false, true] {
+      lane = Lane { kind, is_retry }
+      if mails.soonest_in(lane) is some(mail) { @due.add((lane.key(), mail.due)) }
+    }
   }
 }
 
@@ -100,20 +113,24 @@ pub fn Backlog.settle(edit self, kind: Kind, to: Address, mail: Mail, retry: Mai
 
 pub fn Backlog.remove_all(edit self, kind: Kind, to: Address) { @mails.remove((kind.name, to)) }
 
-// How many addresses have mail of this kind waiting.
-pub fn Backlog.count(self, kind: Kind) -> Int { @mails.count_under(kind.name) }
+// How many addresses have mail in this lane.
+pub fn Backlog.count(self, lane: Lane) -> Int {
+  @mails.all_by(it => it.due).under(lane.key()).count()
+}
 
 // Returns the mail to try next, of those whose address `is_free`. It may not be due yet.
 pub fn Backlog.next(
   self,
-  kind: Kind,
+  lane: Lane,
   now: Moment,
   is_free: fn(Address) -> Bool,
 ) -> (Address, Mail)? {
   for start in [now + horizon, Moment.epoch()] {
-    for row in @mails.all_by(it => it.due).under(kind.name).from((kind.name, start)) {
+    for row in @mails.all_by(it => it.due).under(lane.key()).from((lane.key(), start)) {
       (_, to) = row.key()
-      if is_free(to) { return (to, row.value().soonest()) }
+      if is_free(to) {
+        return (to, row.value().soonest_in(lane) else panic("the index has it in this lane"))
+      }
     }
   }
 

@@ -5,12 +5,12 @@ import server/rate
 import server/rules
 import server/saved_state
 import ./address { Address }
-import ./backlog { Kind, Mail }
+import ./backlog { Kind, Lane, Mail }
 import ./state { database, State }
 
-const max_tries_at_once = 8
+const max_tries_per_lane = 8
 
-// A try that fails keeps its place for this long, to go easy on a relay that's in trouble.
+// A retry that finds the relay itself in trouble keeps its place for this long, to go easy on it.
 const rest_after_failure = 1s
 
 // Nothing says when the machine's clock has been set, so a wait for a mail's time is no longer.
@@ -54,31 +54,40 @@ pub fn run(
   on_done: saved_state.EditWith<State, Address>,
 ) {
   with Sending = Addresses {} {
-    tasks.workers(
-      max_tasks: max_tries_at_once,
-      () => next_turn(kind),
-      turn => {
-        began = Clock.now()
-        try_isolated(() => send(turn.to)) catch failure {
-          if not tasks.is_canceled() { put_off(kind, turn, began, failure) }
-          return
-        }
-
-        (to, mail) = (turn.to, turn.mail)
-        save((state, tx) => {
-          if state.backlog.settle(kind, to, mail, retry: none) { on_done(edit state, edit tx, to) }
-        })
-      },
+    _ = tasks.map(
+      [false, true],
+      is_retry => tasks.workers(
+        max_tasks: max_tries_per_lane,
+        () => next_turn(Lane { kind, is_retry }),
+        turn => take_turn(kind, turn, send, on_done),
+      ),
     )
   }
 }
 
+fn take_turn(
+  kind: Kind,
+  take turn: Turn,
+  send: concurrent fn(Address) fails error.Error,
+  on_done: saved_state.EditWith<State, Address>,
+) {
+  (to, mail, began) = (turn.to, turn.mail, Clock.now())
+  try_isolated(() => send(to)) catch failure {
+    if not tasks.is_canceled() { put_off(kind, turn, began, failure) }
+    return
+  }
+
+  save((state, tx) => {
+    if state.backlog.settle(kind, to, mail, retry: none) { on_done(edit state, edit tx, to) }
+  })
+}
+
 // Waits until a mail is due whose address has no other being tried.
-fn next_turn(kind: Kind) -> tasks.Next<Turn> {
+fn next_turn(lane: Lane) -> tasks.Next<Turn> {
   while not tasks.is_canceled() {
     now = Clock.now()
     var wait = clock_check_period
-    if database.state().backlog.next(kind, now, to => Sending.is_free(to)) is some((to, mail)) {
+    if database.state().backlog.next(lane, now, to => Sending.is_free(to)) is some((to, mail)) {
       if mail.wait(now) <= 0s {
         Sending.start(to)
         return :ok(Turn { to, mail })
@@ -87,15 +96,15 @@ fn next_turn(kind: Kind) -> tasks.Next<Turn> {
       wait = min(wait, mail.wait(now))
     }
 
-    tasks.cancel_on_wake(turn_ended, () => wait_for_new_mail(kind, wait))
+    tasks.cancel_on_wake(turn_ended, () => wait_for_new_mail(lane, wait))
   }
 
   :done
 }
 
-fn wait_for_new_mail(kind: Kind, timeout: Duration) {
+fn wait_for_new_mail(lane: Lane, timeout: Duration) {
   // A watch is due once a change writes any row that its test has read.
-  watch = database.watch(state => state.backlog.count(kind) < 0) catch _ {
+  watch = database.watch(state => state.backlog.count(lane) < 0) catch _ {
     _ = tasks.sleep(timeout)
     return
   }
@@ -119,7 +128,11 @@ fn put_off(kind: Kind, take turn: Turn, began: Moment, failure: error.Error) {
   _ = take turn
   outcome: Literal = if retry is none { "was given up" } else { "will be tried again" }
   if rate.spend(failure_logs, outcome, 1) { Log.line("a {kind}'s mail {outcome}: {failure}") }
-  _ = tasks.sleep(rest_after_failure)
+
+  // A mail that the relay has deferred or refused asks for the longest wait.
+  if mail.is_retry() and failure.wait() < backlog.longest_wait {
+    _ = tasks.sleep(rest_after_failure)
+  }
 }
 
 // Keeps on until the change is saved or the server stops, so that a bad disk or a lack of memory

@@ -1035,6 +1035,7 @@ test "however the relay keeps failing other people's mail, a new token or notice
     refuse(stage, "{code} No", to: "customer", delay: 1s * seconds)
     for command in ["ADD", "LOCK", "UNLOCK", "RESET"] { tell_customers(crowd, command) }
     wait(1s + 1s * seconds * crowd.ceil_div(8))
+    scenarios.close("staff")
 
     // These are spread over the time in which the crowd's mail is tried again.
     for i in 0..20 {
