@@ -995,13 +995,15 @@ test "no refusal that ends within its hour, and its three tokens, loses a token'
 
 fn customer(number: Int) -> Text { "customer{number}@example.com" }
 
-// Sends this command for each of the first `count` customers, up to 200 at once.
-fn tell_customers(count: Size, command: Str) {
+// Sends this command for each address, `gap` apart and up to 200 at once, and expects OK.
+fn tell_all(addresses: [Text], command: Str, gap: Duration = 0s) {
   key: Text = if command == "RESET" { "" } else { " {staff_key}" }
-  for batch in List.filled_by(count, i => Text("{command} {customer(i)}{key}")).chunks(200) {
-    for socket in send_all(batch) { expect next_reply(socket) == "OK\n" }
+  for batch in addresses.map(address => Text("{command} {address}{key}")).chunks(200) {
+    for socket in send_all(batch, gap) { expect next_reply(socket) == "OK\n" }
   }
 }
+
+fn tell_customers(count: Size, command: Str) { tell_all(List.filled_by(count, customer), command) }
 
 test "a token comes within five seconds behind 3,000 that the relay won't take, and they follow" {
   set_time_limit(120s)
@@ -1536,6 +1538,46 @@ test "guesses that queue behind a crowd don't tell an account from no account" {
   theirs = guesses_in_crowd(:no_account, crowd, guesses)
   expect ours.map(((reply, _)) => reply) == theirs.map(((reply, _)) => reply)
   for i, (_, time) in ours { expect -25ms <= time - theirs[i].1 <= 25ms }
+}
+
+// Sends `command` for a crowd of new accounts, a target and one's own account, 1 ms apart. Returns
+// how long after the first of those requests the relay took one's own mail.
+fn time_own_mail(number: Int, command: Str, crowd: Size, has_account: Bool) -> Duration {
+  known = List.filled_by(crowd, i => Text("known{number}-{i}@example.com"))
+  (target, own) = (Text("target{number}@example.com"), Text("own{number}@example.com"))
+  tell_all(known + if has_account { [target, own] } else { [own] }, "ADD")
+  began = Clock.monotonic()
+  tell_all(known + [target, own], command, gap: 1ms)
+  while PickyRelay.taken(own).is_empty() { _ = tasks.sleep(500ms) }
+  _ = tasks.sleep(1s)
+  PickyRelay.taken(own)[0].at - began
+}
+
+// Tries 100 targets with an account and 100 without. Returns the percentage of pairs, with a tie as
+// half, in which one's own mail was later for the account.
+fn percent_later(command: Str, crowd: Size) -> Int {
+  pairs = List.filled_by(
+    100,
+    i => (
+      time_own_mail(2 * i, command, crowd, true),
+      time_own_mail(2 * i + 1, command, crowd, false),
+    ),
+  )
+  halves = pairs.sum(((ours, _)) => {
+    pairs.count(((_, theirs)) => ours > theirs) + pairs.count(((_, theirs)) => ours >= theirs)
+  })
+
+  halves / 200
+}
+
+// slow/mail_timing.py tries larger crowds, and a slower relay, on the built server.
+test "the time of my own token doesn't show whether the address before mine has an account" {
+  set_time_limit(120s)
+  sim.set_max_delay(0ms)
+  with_picky_relay(() => {
+    PickyRelay.slow_down(50ms)
+    expect 35 <= percent_later("RESET", crowd: 7) <= 65
+  })
 }
 
 // ## Order and timing

@@ -12,17 +12,32 @@ pub type Stage = greeting | hello | sender | recipient | data | last_line
 pub data Refusal { stage: Stage, reply: Text, to: Text = "", delay: Duration = 0s }
 
 // A mail that the relay has accepted.
-pub data Taken { subject: Text, token: Text? }
+pub data Taken { subject: Text, token: Text?, at: MonotonicTime }
 
-pub shared port PickyRelay = Script { refuse, mend, refusal, accept, taken }
+pub shared port PickyRelay = Script {
+  refuse,
+  mend,
+  slow_down,
+  taken,
+  refusal,
+  time_to_accept,
+  accept,
+}
 
-pub type Script { current: Refusal? = none, by_recipient: Map<Text, List<Taken>> = Map() }
+pub type Script {
+  current: Refusal? = none,
+  accept_time: Duration = 0s,
+  by_recipient: Map<Text, List<Taken>> = Map(),
+}
 
 pub fn new() -> Script { Script {} }
 
 pub fn Script.refuse(edit self, take refusal: Refusal) { @current = refusal }
 
 pub fn Script.mend(edit self) { @current = none }
+
+// It takes this long to accept each mail, and takes many at once.
+pub fn Script.slow_down(edit self, accept_time: Duration) { @accept_time = accept_time }
 
 // Returns this recipient's mail, oldest first.
 pub fn Script.taken(self, to: Str) -> List<Taken> { @by_recipient.get(to) else [] }
@@ -31,6 +46,8 @@ fn Script.refusal(self, stage: Stage, to: Str) -> Refusal? {
   refusal = try @current
   if refusal.stage == stage and to.starts_with(refusal.to) { refusal } else { none }
 }
+
+fn Script.time_to_accept(self) -> Duration { @accept_time }
 
 fn Script.accept(edit self, to: Str, take mail: Taken) {
   @by_recipient.get_or_insert(to, []).push(mail)
@@ -57,8 +74,11 @@ fn converse(client: net.Conn) {
         _ = answer(client, :recipient, to)
       }
       "DATA" => if answer(client, :data, to, "354 go on") {
-        mail = read_mail(client, edit lines) else return
-        if answer(client, :last_line, to) { PickyRelay.accept(to, mail) }
+        (subject, token) = read_mail(client, edit lines) else return
+        _ = tasks.sleep(PickyRelay.time_to_accept())
+        if answer(client, :last_line, to) {
+          PickyRelay.accept(to, Taken { subject, token, at: Clock.monotonic() })
+        }
       }
       else => client.add("250 ok\r\n".bytes)
     }
@@ -77,13 +97,14 @@ fn answer(client: net.Conn, stage: Stage, to: Str, usual: Str = "250 ok") -> Boo
   false
 }
 
-fn read_mail(client: net.Conn, edit lines: streams.LineReader) -> Taken? {
-  var mail = Taken { subject: "", token: none }
+// Returns the mail's subject and any token, or none if it's withdrawn.
+fn read_mail(client: net.Conn, edit lines: streams.LineReader) -> (Text, Text?)? {
+  var subject = "", token: Text? = none
   while client.next_line(edit lines) {
     line = lines.line().utf8_lossy()
-    if line == "." { return mail }
-    if line.strip_prefix("Subject: ") is some(subject) { mail.subject = subject }
-    if line.strip_prefix("Token: ") is some(token) { mail.token = Text(token) }
+    if line == "." { return (subject, token) }
+    if line.strip_prefix("Subject: ") is some(rest) { subject = rest }
+    if line.strip_prefix("Token: ") is some(rest) { token = Text(rest) }
   }
 
   none

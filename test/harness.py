@@ -5,6 +5,7 @@ import asyncio
 import contextlib
 import os
 import re
+import time
 from pathlib import Path
 from types import SimpleNamespace
 
@@ -13,11 +14,13 @@ STAFF_KEY = "0f1e2d3c4b5a69788796a5b4c3d2e1f0"
 
 tokens = {}  # Each recipient's tokens, oldest first.
 notices = {}  # The subjects of each recipient's notices, oldest first.
+accepted_at = {}  # When each recipient's latest mail was accepted.
 
 # A script changes these to change how the relay behaves.
 trouble = SimpleNamespace(
     is_down=False,
     busy_reply=None,  # its reply to a recipient that begins with "busy"
+    seconds_to_accept=0,
 )
 
 
@@ -45,6 +48,9 @@ async def take_mails(reader, writer):
         elif line.startswith("DATA"):
             writer.write(b"354 go on\r\n")
             mail = (await reader.readuntil(b"\r\n.\r\n")).decode()
+            if trouble.seconds_to_accept:
+                await asyncio.sleep(trouble.seconds_to_accept)
+            accepted_at[recipient] = time.perf_counter()
             subject = re.search("Subject: (.*)\r", mail)[1]
             if subject == "Reset your password":
                 token = re.search("Token: ([0-9a-f]{32})", mail)[1]
