@@ -1580,6 +1580,35 @@ test "the time of my own token doesn't show whether the address before mine has 
   })
 }
 
+// With the target's mail and my own, that's the 100 at once that README.md promises.
+type KnownAccounts = Int where 0 <= it <= 98
+type AcceptSeconds = Int where 0 <= it <= 30
+
+// Staff could time a notice as a customer can a token.
+test "my own mail never waits for the relay to take anyone else's" (
+  crowd: KnownAccounts,
+  seconds: AcceptSeconds,
+) {
+  sim.set_max_delay(0ms)
+  with_picky_relay(() => {
+    (command, most_delay) = each(("RESET", 1s), ("LOCK", 100ms))
+    PickyRelay.slow_down(1s * seconds)
+    time_asking = 1ms * crowd + 20ms
+    expect time_own_mail(0, command, crowd, true) <= time_asking + most_delay + 1s * seconds
+  })
+}
+
+// Even a relay that takes many mails at once does some of its work on them in turn.
+test "nor does the time of my own mail show a little work for another's" {
+  set_time_limit(120s)
+  sim.set_max_delay(0ms)
+  with_picky_relay(() => {
+    PickyRelay.slow_down(15ms)
+    PickyRelay.take_one_at_a_time(Clock.monotonic())
+    expect 35 <= percent_later(each("RESET", "LOCK"), crowd: 1) <= 65
+  })
+}
+
 // ## Order and timing
 
 // `write_bytes` lingers after a reply, so a test of exact timing needs a plain socket.

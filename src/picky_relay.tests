@@ -18,6 +18,7 @@ pub shared port PickyRelay = Script {
   refuse,
   mend,
   slow_down,
+  take_one_at_a_time,
   taken,
   refusal,
   time_to_accept,
@@ -27,6 +28,7 @@ pub shared port PickyRelay = Script {
 pub type Script {
   current: Refusal? = none,
   accept_time: Duration = 0s,
+  busy_until: MonotonicTime? = none,  // This is none while it takes many mails at once.
   by_recipient: Map<Text, List<Taken>> = Map(),
 }
 
@@ -36,8 +38,10 @@ pub fn Script.refuse(edit self, take refusal: Refusal) { @current = refusal }
 
 pub fn Script.mend(edit self) { @current = none }
 
-// It takes this long to accept each mail, and takes many at once.
+// It takes this long to accept each mail.
 pub fn Script.slow_down(edit self, accept_time: Duration) { @accept_time = accept_time }
+
+pub fn Script.take_one_at_a_time(edit self, now: MonotonicTime) { @busy_until = now }
 
 // Returns this recipient's mail, oldest first.
 pub fn Script.taken(self, to: Str) -> List<Taken> { @by_recipient.get(to) else [] }
@@ -47,7 +51,11 @@ fn Script.refusal(self, stage: Stage, to: Str) -> Refusal? {
   if refusal.stage == stage and to.starts_with(refusal.to) { refusal } else { none }
 }
 
-fn Script.time_to_accept(self) -> Duration { @accept_time }
+fn Script.time_to_accept(edit self, now: MonotonicTime) -> Duration {
+  done_at = max(now, @busy_until else return @accept_time) + @accept_time
+  @busy_until = done_at
+  done_at - now
+}
 
 fn Script.accept(edit self, to: Str, take mail: Taken) {
   @by_recipient.get_or_insert(to, []).push(mail)
@@ -75,7 +83,7 @@ fn converse(client: net.Conn) {
       }
       "DATA" => if answer(client, :data, to, "354 go on") {
         (subject, token) = read_mail(client, edit lines) else return
-        _ = tasks.sleep(PickyRelay.time_to_accept())
+        _ = tasks.sleep(PickyRelay.time_to_accept(Clock.monotonic()))
         if answer(client, :last_line, to) {
           PickyRelay.accept(to, Taken { subject, token, at: Clock.monotonic() })
         }
