@@ -13,6 +13,7 @@
 10. Once my account is removed, my old password and token never work again, even if the address is added again.
 11. My notice is never lost to a refusal that ends within a day of its change.
 12. Other people's waiting or refused mail never keeps my token from coming.
+13. Nobody learns whether my account exists from when their own mail comes, within the limit that README.md gives.
 
 ## Other rules
 - Commands and addresses can be in any case. An address has to be ASCII, and mail goes to its lower-case form.

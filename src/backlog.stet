@@ -5,11 +5,14 @@
 import server/store
 import ./address { Address }
 
-// `tried_for` is how long such a mail may keep failing before it's dropped.
-pub table Kind | tried_for: Duration? {
-  token        | 1h
-  notice       | none
+// A mail's first try is put off by a random time of up to `max_delay`, which hides the little that
+// other mail slows it. `tried_for` is how long it may keep failing before it's dropped.
+pub table Kind | max_delay: Duration | tried_for: Duration? {
+  token        | 1s                  | 1h
+  notice       | 100ms               | none
 }
+
+pub fn Kind.random_delay(self) -> Duration { 1ms * Random.below(@max_delay.ms()) }
 
 // The waits between a mail's tries double from the first of these to the second.
 const shortest_wait = 1s

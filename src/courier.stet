@@ -8,7 +8,9 @@ import ./address { Address }
 import ./backlog { Kind, Lane, Mail }
 import ./state { database, State }
 
-const max_tries_per_lane = 8
+// A mail that has to wait for a place shows how many are ahead of it, and so who has an account.
+// README.md gives this as the limit of what's hidden.
+const max_tries_per_lane = 100
 
 // A retry that finds the relay itself in trouble keeps its place for this long, to go easy on it.
 const rest_after_failure = 1s
@@ -40,9 +42,15 @@ fn Addresses.end(edit self, to: Address) {
 unique type Turn { to: Address, mail: Mail } cleanup Sending.end(to)
 
 // Adds a mail to the backlog. This finishes what a request began, so full memory doesn't stop it.
-pub fn post(edit state: State, edit tx: saved_state.Tx, kind: Kind, to: Address) {
+pub fn post(
+  edit state: State,
+  edit tx: saved_state.Tx,
+  kind: Kind,
+  to: Address,
+  delay: Duration = 0s,
+) {
   tx.allow_when_full()
-  state.backlog.add(kind, to, Mail { due: tx.now })
+  state.backlog.add(kind, to, Mail { due: tx.now + delay })
 }
 
 // Works through one kind of mail until the server stops. `send` makes one try, and fails if there

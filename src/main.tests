@@ -714,7 +714,7 @@ test "requests that are dropped because of a lock don't count against the three"
 test "a lock that comes while the relay is taking a token's mail stops that token" {
   with_password(() => {
     set_disk_fault(:slow(300ms))
-    gap = 50ms * each(0..16)
+    gap = 50ms * each(0..36)
     for socket in send_all(["RESET {ann}", "LOCK {ann} {staff_key}"], gap) {
       expect next_reply(socket) == "OK\n"
     }
@@ -1316,7 +1316,7 @@ test "whatever came before, no row has an address 61 minutes after its removal" 
 test "a removal that comes while the relay is taking a token's mail stops that token" {
   with_password(() => {
     set_disk_fault(:slow(300ms))
-    gap = 50ms * each(0..16)
+    gap = 50ms * each(0..36)
     for socket in send_all(["RESET {ann}", "REMOVE {ann} {staff_key}"], gap) {
       expect next_reply(socket) == "OK\n"
     }

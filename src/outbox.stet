@@ -5,6 +5,7 @@ import tasks
 import server/jobs
 import server/saved_state
 import ./address { Address }
+import ./backlog { Kind }
 import ./courier
 import ./state { database, State }
 import ./tokens { Mailer }
@@ -29,7 +30,12 @@ pub fn run(mailer: Mailer) {
       database,
       :exact,
       _ => {},
-      (state, tx, address, _) => queue_next(edit state, edit tx, Address(address)),
+      (state, tx, address, _) => queue_next(
+        edit state,
+        edit tx,
+        Address(address),
+        Kind.notice.random_delay(),
+      ),
       options,
     ),
     () => courier.run(
@@ -43,9 +49,15 @@ pub fn run(mailer: Mailer) {
   )
 }
 
-pub fn queue_next(edit state: State, edit tx: saved_state.Tx, address: Address) {
+// A notice that follows another needs no delay of its own, since it has that one's.
+pub fn queue_next(
+  edit state: State,
+  edit tx: saved_state.Tx,
+  address: Address,
+  delay: Duration = 0s,
+) {
   if state.oldest_notice(address) is not none and not state.backlog.has(:notice, address) {
-    courier.post(edit state, edit tx, :notice, address)
+    courier.post(edit state, edit tx, :notice, address, delay)
   }
 }
 

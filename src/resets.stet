@@ -7,6 +7,7 @@ import tasks
 import server/jobs
 import server/saved_state
 import ./address { Address }
+import ./backlog { Kind }
 import ./courier
 import ./state { database }
 import ./throttle { Throttle }
@@ -85,7 +86,9 @@ pub fn run_queues(mailer: Mailer) {
       :exact,
       job => admit(address_of(job)),
       (state, tx, address, is_admitted) => {
-        if is_admitted { courier.post(edit state, edit tx, :token, Address(address)) }
+        if is_admitted {
+          courier.post(edit state, edit tx, :token, Address(address), Kind.token.random_delay())
+        }
       },
     ),
     () => courier.run(:token, address => mail_token(mailer, address), (_, _, _) => {}),
