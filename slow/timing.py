@@ -81,6 +81,7 @@ async def main():
         # The trials get their own process, so that the relay's work here can't delay them.
         with ProcessPoolExecutor(1) as pool:
             known, unknown = await asyncio.get_running_loop().run_in_executor(pool, run_trials)
+        await asyncio.sleep(2)  # The last tokens are still to come.
     assert len(tokens) == TRIALS
 
     # With no leak, each share would be near 50%. What's left is in README.md.

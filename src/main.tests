@@ -374,6 +374,38 @@ test "a mail that's waiting goes even if the clock is set back" {
   })
 }
 
+test "just after the clock is set back by under a minute, a token works as soon as it's mailed" {
+  with_accounts(() => {
+    move_clock(-each(5s, 30s, 55s))
+    reset(ann)
+    expect scenarios.becomes_true(1m, () => not tokens_sent(ann).is_empty())
+    expect confirm(ann, tokens_sent(ann)[0]) == "OK"
+  })
+}
+
+test "a shutdown while the relay is accepting a mail doesn't repeat it" {
+  with_picky_relay(() => {
+    PickyRelay.slow_down(4s)
+    expect lock(ann) == "OK"
+    reset(bo)
+    send_sigterm()
+    start([])
+    wait(20m, jumps: 20)
+    expect notices_taken(ann) == [locked] and has_working_token(bo)
+  })
+}
+
+test "a relay that's down gets no more than about a hundred retries a second, and few lines of log" {
+  with_picky_relay(() => {
+    refuse(:greeting, "421 Down")
+    tell_customers(400, "ADD")
+    since = checkpoint()
+    tell_customers(400, "RESET")
+    wait(5s)
+    expect PickyRelay.connections() <= 400 + 6 * 100 and since.log_lines().size <= 11
+  })
+}
+
 test "a mail isn't sent again because the store can't save that it went" {
   with_accounts(() => {
     set_peer("relay", :slow(5s))

@@ -20,6 +20,8 @@ pub shared port PickyRelay = Script {
   slow_down,
   take_one_at_a_time,
   taken,
+  connections,
+  count_connection,
   refusal,
   time_to_accept,
   accept,
@@ -27,6 +29,7 @@ pub shared port PickyRelay = Script {
 
 pub type Script {
   current: Refusal? = none,
+  connection_count: Int = 0,
   accept_time: Duration = 0s,
   busy_until: MonotonicTime? = none,  // This is none while it takes many mails at once.
   by_recipient: Map<Text, List<Taken>> = Map(),
@@ -45,6 +48,10 @@ pub fn Script.take_one_at_a_time(edit self, now: MonotonicTime) { @busy_until = 
 
 // Returns this recipient's mail, oldest first.
 pub fn Script.taken(self, to: Str) -> List<Taken> { @by_recipient.get(to) else [] }
+
+pub fn Script.connections(self) -> Int { @connection_count }
+
+fn Script.count_connection(edit self) { @connection_count += 1 }
 
 fn Script.refusal(self, stage: Stage, to: Str) -> Refusal? {
   refusal = try @current
@@ -71,6 +78,7 @@ pub fn serve() {
 
 fn converse(client: net.Conn) {
   var lines = streams.LineReader.new_fail_fast(max_line_bytes: 1_000), to = ""
+  PickyRelay.count_connection()
   _ = answer(client, :greeting, to, "220 relay")
   while client.next_line(edit lines) {
     command = lines.line().utf8_lossy()
