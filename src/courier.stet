@@ -146,7 +146,7 @@ fn put_off(kind: Kind, take turn: Turn, began: Moment, failure: error.Error) {
 // Keeps on until the change is saved or the server stops, so that a bad disk or a lack of memory
 // doesn't repeat a mail. A change that fails may have been saved, so `change` has to be safe to
 // repeat.
-fn save(change: saved_state.Edit<State>) {
+pub fn save(change: saved_state.Edit<State>) {
   loop {
     as_cleanup(() => tasks.isolated(() => database.change(rules.no_caller(), (state, tx) => {
       tx.allow_when_full()

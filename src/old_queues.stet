@@ -1,11 +1,12 @@
 // Empties the queues of jobs in which earlier builds kept the mail that's now in the backlog.
 import tasks
 import server/jobs
+import server/saved_state
 import server/store
 import ./address { Address }
 import ./courier
 import ./outbox
-import ./state { database }
+import ./state { database, State }
 
 data Mails {}
 Mails is jobs.Queue { name = "mails" }
@@ -13,28 +14,41 @@ Mails is jobs.Queue { name = "mails" }
 data Notices {}
 Notices is jobs.Queue { name = "notices" }
 
-// These jobs may have all but filled memory, so only a few are moved at a time.
-const options = jobs.Options { max_concurrent: 32, give_up: :not_ever }
+const accounts_per_change = 20
 
 // Runs until the server stops.
 pub fn run() {
-  _ = tasks.all(
-    () => Mails {}.run(
-      database,
-      :exact,
-      _ => {},
-      (state, tx, address, _) => courier.post(edit state, edit tx, :token, Address(address)),
-      options,
-    ),
-    () => Notices {}.run(
-      database,
-      :exact,
-      _ => {},
-      (state, tx, address, _) => outbox.queue_next(edit state, edit tx, Address(address)),
-      options,
-    ),
-    delete_given_up_mails,
-  )
+  move_waiting_mail()
+
+  // Any job that's left is for an account that has been deleted.
+  _ = tasks.all(() => Mails {}.run_calls(database, :exact, _ => {}), delete_given_up_mails)
+}
+
+// This goes account by account, because running a queue takes memory that its jobs may have filled.
+fn move_waiting_mail() {
+  var last: Address? = none
+  while has_waiting_jobs() and not tasks.is_canceled() {
+    addresses = database.state().addresses_after(last, accounts_per_change)
+    if addresses.is_empty() { return }
+    courier.save(
+      (state, tx) => for address in addresses { move_mail(edit state, edit tx, address) }
+    )
+    last = addresses.last()
+  }
+}
+
+fn has_waiting_jobs() -> Bool {
+  database.jobs().count(Mails {}) + database.jobs().count(Notices {}) > 0
+}
+
+fn move_mail(edit state: State, edit tx: saved_state.Tx, address: Address) {
+  for _ in 0..Mails {}.count_for(tx, Str(address)) {
+    courier.post(edit state, edit tx, :token, address)
+  }
+
+  outbox.queue_next(edit state, edit tx, address)
+  Mails {}.remove_for(edit tx, Str(address))
+  Notices {}.remove_for(edit tx, Str(address))
 }
 
 // Earlier builds kept these for 30 days, each with its address.

@@ -162,6 +162,11 @@ pub fn State.set_locked(edit self, address: Address, is_locked: Bool, now: Momen
   _ = @accounts.update(address, account => account.set_locked(is_locked, now))
 }
 
+// Returns the next addresses that have rows, in order.
+pub fn State.addresses_after(self, last: Address?, most: Size) -> List<Address> {
+  @accounts.all().after(last).limit(most).keys()
+}
+
 pub fn State.is_locked(self, address: Address) -> Bool {
   claim result == (@accounts.row(address) is some(own) and own.is_locked)
 
