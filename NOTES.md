@@ -27,9 +27,10 @@
 - At most three requests for an account are acted on in any hour, even if their mail can't be sent. A restart or a removal clears that count, but not the count of tokens, which goes by the machine's clock. A request that's dropped because of a lock counts toward neither.
 - A token is issued, and its hour starts, just as the relay is about to take its mail. Until then the old token works.
 - A token's mail that fails is tried again for an hour from its first failure, with a new token each time. A try that fails after its token was issued counts as one of the three, so a crash can lead to a second mail. If the relay refuses such a try, or hangs up without saying whether it took the mail, the next is five minutes later. The tries end once the account has had its three.
+- A mail that the relay defers or refuses is usually tried again after five minutes. While the relay is down, the waits double from a second to five minutes.
 - A token's mail that the relay refuses at its very end counts as a token, and voids the old one. So a relay that loses or refuses three in a row, over ten minutes, leaves the owner with no token for the rest of the hour, and the request is dropped.
 - A token's hour goes by the machine's clock. One that's issued while the clock is a day fast is refused once the clock is put right, and then works for an hour the next day.
-- If the clock is set back to before a token was issued, the token is refused until the clock catches up. If it's set back by under a minute, new mail waits for it to catch up.
+- If the clock is set back to before a token was issued, the token is refused until the clock catches up. If it's set back by under a minute, new mail waits for it to catch up. After any step back, mail that was already waiting may be up to ten minutes late.
 - A LOGIN or CONFIRM that overlaps a LOCK may count as coming before it, and any password that it set is then gone too. A reset request that's still waiting at UNLOCK may be mailed or dropped.
 - A lock doesn't give back the hour's tokens, so if a thief has used all three, the owner waits up to an hour for hers, even once she's unlocked.
 - A removed address is treated as one with no account, even for a reset request that was already waiting. Notices that were waiting still go out, in order, and ahead of any for a new account at that address.
