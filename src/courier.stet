@@ -94,14 +94,14 @@ fn take_turn(
 fn next_turn(lane: Lane) -> tasks.Next<Turn> {
   while not tasks.is_canceled() {
     now = Clock.now()
-    var wait = clock_check_period
+    var wait = forever
     if database.state().backlog.next(lane, now, to => Sending.is_free(to)) is some((to, mail)) {
       if mail.wait(now) <= 0s {
         Sending.start(to)
         return :ok(Turn { to, mail })
       }
 
-      wait = min(wait, mail.wait(now))
+      wait = min(clock_check_period, mail.wait(now))
     }
 
     tasks.cancel_on_wake(turn_ended, () => wait_for_new_mail(lane, wait))
@@ -111,9 +111,10 @@ fn next_turn(lane: Lane) -> tasks.Next<Turn> {
 }
 
 fn wait_for_new_mail(lane: Lane, timeout: Duration) {
-  // A watch is due once a change writes any row that its test has read.
-  watch = database.watch(state => state.backlog.count(lane) < 0) catch _ {
-    _ = tasks.sleep(timeout)
+  // The watch is also due once any of the lane's mail changes, since its test has read all of it.
+  seen = database.state().backlog.count(lane)
+  watch = database.watch(state => state.backlog.count(lane) != seen) catch _ {
+    _ = tasks.sleep(min(timeout, clock_check_period))
     return
   }
 
