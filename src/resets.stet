@@ -55,19 +55,20 @@ pub fn request(address: Address) {
 
 // How many requests may wait, which is fewer when memory is short.
 fn queue_capacity() -> Int {
-  min(
-    max_waiting_requests,
-    min(
-      requests_that_fit(runtime.read(:memory_long_lived), max_data_percent),
-      requests_that_fit(runtime.read(:memory), max_total_percent),
-    ),
-  )
+  limit = runtime.read(:memory_limit) else return max_waiting_requests
+  data_used = runtime.read(:memory_long_lived) else return max_waiting_requests
+  total_used = runtime.read(:memory) else return max_waiting_requests
+  requests_that_fit(limit, data_used, total_used)
 }
 
-fn requests_that_fit(bytes_used: Int?, max_percent: Int) -> Int {
-  (some(used), some(limit)) =
-    (bytes_used, runtime.read(:memory_limit)) else return max_waiting_requests
-  (limit / 100 * max_percent - used) / bytes_per_request
+fn requests_that_fit(limit: Int, data_used: Int, total_used: Int) -> Int {
+  // Memory only shortens the queue once it's within 100 MiB of being 70% full.
+  claim result <= 100_000
+  claim if 0 <= data_used <= total_used <= limit / 100 * 70 - (100 << 20) { result == 100_000 }
+
+  data_room = limit / 100 * max_data_percent - data_used
+  total_room = limit / 100 * max_total_percent - total_used
+  min(max_waiting_requests, min(data_room, total_room) / bytes_per_request)
 }
 
 // Call this in a change that removes an account, so that its requests don't count against a new
