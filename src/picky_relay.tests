@@ -76,18 +76,21 @@ pub fn serve() {
   tasks.workers(() => listener.next_client(), client => converse(client) catch _ {})
 }
 
+// It offers PIPELINING, as real relays do. So one refusal, even a 4xx, is followed by a 5xx to each
+// of the commands that were sent along with it.
 fn converse(client: net.Conn) {
-  var lines = streams.LineReader.new_fail_fast(max_line_bytes: 1_000), to = ""
+  var lines = streams.LineReader.new_fail_fast(max_line_bytes: 1_000), to = "", is_going_well = true
   PickyRelay.count_connection()
   _ = answer(client, :greeting, to, "220 relay")
   while client.next_line(edit lines) {
     command = lines.line().utf8_lossy()
     match command.first_bytes(4) {
-      "EHLO" | "HELO" => _ = answer(client, :hello, to)
-      "MAIL" => _ = answer(client, :sender, to)
+      "EHLO" | "HELO" => _ = answer(client, :hello, to, "250-relay\r\n250 PIPELINING")
+      "MAIL" => is_going_well = answer(client, :sender, to)
+      "RCPT" | "DATA" if not is_going_well => client.add("503 5.5.1 Bad sequence\r\n".bytes)
       "RCPT" => {
         to = command.trim_prefix("RCPT TO:<").cut('>').0
-        _ = answer(client, :recipient, to)
+        is_going_well = answer(client, :recipient, to)
       }
       "DATA" => if answer(client, :data, to, "354 go on") {
         (subject, token) = read_mail(client, edit lines) else return
