@@ -16,32 +16,37 @@
 13. Nobody learns whether my account exists from when their own mail comes, within the limit that README.md gives.
 
 ## Other rules
+
+### Connections
 - Commands and addresses can be in any case. An address has to be ASCII, and mail goes to its lower-case form.
-- Only staff add and remove accounts, and an account has no password until its owner resets it. Nothing renames one.
-- Adding an address that already has an account changes nothing, but waits for the disk and can fail just as adding a new one does. LOCK, UNLOCK and REMOVE do the same when they change nothing.
-- Every ADD, LOCK, UNLOCK and REMOVE gets `ERR unavailable` once the data fills 70% of the memory limit, or the disk is full. So staff can't lock or remove an account until there's room. The one request that fills the disk may be refused for an account where it would have fitted for an unknown address.
-- One request both spends a token and sets the password, so a front end can't test a token before it asks for the password.
-- A token lasts an hour, as long as the limit's window, so a stranger who uses up the three leaves the owner one that works.
+- A request only arrives once the one before it on its connection has been answered. So another connection's later request can overtake it, and a shutdown can leave the rest of a long batch unanswered.
+- One slow request delays everyone's replies. A request that has to queue for 2 seconds gets `ERR unavailable`, so a flood of wrong passwords delays all replies by about that long. A stalled disk can delay them for longer.
+- The server closes a connection with no reply if a line is too long, if a line takes 30 seconds to arrive, if the client is idle for 5 minutes, if its unread replies block it for a minute, or if its first line looks like an HTTP request, as `LOGIN address HTTP/1.1` does. A line that's never finished does nothing.
+
+### Tokens and passwords
+- A token is issued, and its hour starts, just as the relay is about to take its mail. Until then the old token works, and neither a wrong token nor a throttled request voids it.
+- At most three requests for an account are acted on in any hour, even if their mail can't be sent. A restart or a removal clears that count. A request that's dropped because of a lock doesn't count.
 - A new password needs at least 8 characters, and can't be one of the most common. `ERR bad_password` is only sent for a good token, and doesn't spend it.
-- A wrong token doesn't void the right one, and nor does a throttled request.
-- At most three requests for an account are acted on in any hour, even if their mail can't be sent. A restart or a removal clears that count, but not the count of tokens, which goes by the machine's clock. A request that's dropped because of a lock counts toward neither.
-- A token is issued, and its hour starts, just as the relay is about to take its mail. Until then the old token works.
-- A token's mail that fails is tried again for an hour from its first failure, with a new token each time. A try that fails after its token was issued counts as one of the three, so a crash can lead to a second mail. If the relay refuses such a try, or hangs up without saying whether it took the mail, the next is five minutes later. The tries end once the account has had its three.
-- A mail that the relay defers or refuses is usually tried again after five minutes. While the relay is down, the waits double from a second to five minutes.
-- A token's mail that the relay refuses at its very end counts as a token, and voids the old one. So a relay that loses or refuses three in a row, over ten minutes, leaves the owner with no token for the rest of the hour, and the request is dropped.
-- A token's hour goes by the machine's clock. One that's issued while the clock is a day fast is refused once the clock is put right, and then works for an hour the next day.
-- If the clock is set back to before a token was issued, the token is refused until the clock catches up. If it's set back by under a minute, new mail waits for it to catch up. After any step back, mail that was already waiting may be up to ten minutes late.
-- A LOGIN or CONFIRM that overlaps a LOCK may count as coming before it, and any password that it set is then gone too. A reset request that's still waiting at UNLOCK may be mailed or dropped.
-- A lock doesn't give back the hour's tokens, so if a thief has used all three, the owner waits up to an hour for hers, even once she's unlocked.
-- A removed address is treated as one with no account, even for a reset request that was already waiting. Notices that were waiting still go out, in order, and ahead of any for a new account at that address.
-- A LOGIN or CONFIRM that overlaps a REMOVE may count as coming before it, and any password that it set is then gone too. A reset request that's still waiting when the address is added again may be mailed or dropped.
-- A removed account's address and the times of its last tokens stay in the data for an hour, or until its last notice has gone if that's later.
-- A notice may come again after a crash, or five minutes after each time that the relay's answer is lost.
-- A notice's day goes by the machine's clock, and counts from its change. So one that has waited that long, behind another or through an outage, is dropped at its first refusal. That may be a 5xx to the connection itself.
 - After five wrong passwords for an address, whether or not it has an account, its logins get `ERR unavailable` for a short while. All of a front end's users count as one client.
-- The order of replies is kept for the whole server, so one slow request delays everyone's. A request that has to queue for 2 seconds gets `ERR unavailable`. So a flood of wrong passwords delays all replies by about that long. A stalled disk can delay them for longer.
-- A request that's sent before the last one on its connection is answered has only arrived once that reply has left. So another connection's later request can overtake it, a connection gets ten replies a second at most, and a shutdown can leave the rest of a long batch unanswered.
-- Differences in timing are hidden only as far as holding each reply for 100 ms hides them. Mailing can still move other replies a little, and a stranger can overload the server to get past the hold, as README.md describes.
-- While 100,000 reset requests are waiting to be looked up, any other gets `ERR unavailable`. So does any RESET that could take the data past 72% of the memory limit, or all memory in use past 80%, counting a kilobyte for each that's waiting. An account that's been reset holds more memory for an hour, so after a flood of real resets on a server with little to spare, RESET and LOCK can be refused for that long.
-- The server closes a connection with no reply if a line is too long, if a line takes 30 seconds to arrive, if the client is idle for 5 minutes, if its unread replies block it for a minute, or if its first line looks like an HTTP request, as `LOGIN address HTTP/1.1` does.
+
+### Staff commands
+- A staff command that changes nothing waits for the disk, and can fail, just as one that changes an account does.
+- A LOGIN or CONFIRM that overlaps a LOCK or a REMOVE may count as coming before it, and any password that it set is then gone too. A reset request that's waiting gets no token while the account is locked or removed. If it's still waiting at the UNLOCK or the ADD, it may be mailed or dropped.
+
+### Mail
+- A mail's first try is put off by a random time, of up to a second for a token and up to 100 ms for a notice.
+- A mail that fails is tried again. While the relay is down, the waits double from a second to five minutes. The wait is usually five minutes after a deferral or a refusal, and always if the try used up a token or the relay's answer was lost. A crash or a lost answer can so lead to a second mail.
+- A token's mail is tried for an hour from its first failure, with a new token each time, until the account has had its three. A try that fails at the mail's very end counts as one of them, and voids the old token. So three such failures, over ten minutes, leave the owner with no token for the rest of the hour.
+- A notice is dropped at its first 5xx once its change is a day old, even if it spent that day behind another or in an outage, and even if the 5xx is the relay's greeting.
+- Notices that are waiting at a removal still go out, ahead of any for a new account at that address.
+
+### The clock
+- A token's hour, the count of tokens and a notice's day go by the machine's clock. A token is refused while the clock is before its issue, so one from a clock that was a day fast works for an hour the next day. If the clock is set back by under a minute, new mail waits for it to catch up. After any step back, mail that was already waiting may be up to ten minutes late.
+
+### Memory and disk
+- Staff commands get `ERR unavailable` once the data fills 70% of the memory limit, or the disk is full, so staff can't even lock or remove an account until there's room.
+- RESET gets `ERR unavailable` while 100,000 requests are waiting to be looked up, or if it could take the data past 72% of the memory limit, or all memory in use past 80%, counting a kilobyte for each that's waiting.
+- An account that's been reset holds more memory for an hour, so on a server with little to spare, those refusals can outlast a flood of real resets by that long.
+
+### Starting
 - The server won't start with `SMTP=log`, which would put tokens in the log.
