@@ -1679,18 +1679,22 @@ test "a quick reply doesn't overtake slow ones on other connections" {
   })
 }
 
-// A write to this disk takes 20 ms, and the simulator makes any exchange up to 2 ms late.
+// A write to this disk takes 20 ms, and the simulator makes any exchange up to 2 ms late. The token
+// is mailed at a random time in the next second, so the requests go on for two.
 test "neither a reset request nor the ones after it take longer if the account exists" {
   with_accounts(() => {
     for _ in 0..3 { reset(bo) }
     set_disk_fault(:slow(20ms))
-    socket = connect()
-    for address in [each(ann, bo, nobody), nobody, nobody] {
+    (first, socket) = (each(ann, bo, nobody), connect())
+    for i in 0..20 {
       began = Clock.monotonic()
-      socket.add("RESET {address}\n".bytes)
+      socket.add("RESET {if i == 0 { first } else { nobody }}\n".bytes)
       expect next_reply(socket) == "OK\n"
       expect 100ms <= Clock.monotonic() - began <= 102ms
     }
+
+    // The mail did go while those replies were being timed.
+    expect tokens_sent(ann).size == if first == ann { 1 } else { 0 }
   })
 }
 
