@@ -1,113 +1,32 @@
 // These tests run the real main on a simulated network, disk and clock.
 import error
-import net
 import runtime
 import sim
 import tasks
 import time
 import server/jobs
 import server/rules
+import server/saved_state
 import server/scenarios {
   checkpoint, kill, move_clock, power_loss, send_sigterm, set_disk_fault, set_peer, start,
   stored_rows, wait, write_bytes,
 }
 import ./address { Address }
-import ./picky_relay { PickyRelay, Refusal, Stage }
+import ./scenes/helpers/client {
+  add, ann, bo, confirm, connect, customer, lap, lock, log_in, next_reply, nobody, remove, reset,
+  reset_all, send, send_all, send_timed, staff_key, tell_all, tell_customers, unlock,
+}
+import ./scenes/helpers/mailbox {
+  changed, has_working_token, locked, mails_sent, new_token, notices_sent, notices_taken,
+  tokens_sent, tokens_taken, unlocked,
+}
+import ./scenes/helpers/picky_relay { PickyRelay, Stage }
+import ./scenes/helpers/setup {
+  crash, cut_power, first_password, is_saved, old_secrets_are_dead, refuse, set_up, settings,
+  Standing, with_accounts, with_password, with_picky_relay, with_server,
+}
 
 with scenarios, PickyRelay = picky_relay.new()
-
-const staff_key = "0f1e2d3c4b5a69788796a5b4c3d2e1f0"
-const ann = "ann@example.com"
-const bo = "bo@example.com"
-const nobody = "nobody@example.com"
-
-const changed = "Your password was changed"
-const locked = "Your account was locked"
-const unlocked = "Your account was unlocked"
-
-fn settings(relay: Text? = none) -> List<Text> {
-  [
-    "--listen",
-    "127.0.0.1:8090",
-    "STAFF_KEYS=sam:{staff_key}",
-    "SMTP={relay else scenarios.mail_relay_address("relay")}",
-    "MAIL_FROM=accounts@example.com",
-  ]
-}
-
-fn with_server(scenario: fn()) { scenarios.run(main, settings: settings(), scenario) }
-
-// Sends a request on the named connection, which stays open. Returns the reply, which is empty if
-// there wasn't one.
-fn send(connection: Str, request: Str) -> Text {
-  write_bytes(connection, "{request}\n", 10s).bytes().utf8_lossy().trim_end()
-}
-
-fn add(address: Str) -> Text { send("staff", "ADD {address} {staff_key}") }
-
-fn lock(address: Str) -> Text { send("staff", "LOCK {address} {staff_key}") }
-
-fn unlock(address: Str) -> Text { send("staff", "UNLOCK {address} {staff_key}") }
-
-fn remove(address: Str) -> Text { send("staff", "REMOVE {address} {staff_key}") }
-
-// Runs `scenario` on a server where Ann and Bo have accounts.
-fn with_accounts(scenario: fn()) {
-  with_server(() => {
-    for address in [ann, bo] { expect add(address) == "OK" }
-    scenario()
-  })
-}
-
-// Requests a reset, and gives its mail time to go out.
-fn reset(address: Str) {
-  expect send("front end", "RESET {address}") == "OK"
-  wait(1s)
-}
-
-// Returns every mail that the relay's double has taken for this address, oldest first.
-fn mails_sent(address: Str) -> List<scenarios.OutgoingCall> {
-  scenarios.Checkpoint {}.outgoing_calls("MAIL {address}")
-}
-
-fn is_notice(mail: scenarios.OutgoingCall) -> Bool {
-  mail.header("subject") != "Reset your password"
-}
-
-// Returns the notices' subjects.
-fn notices_sent(address: Str) -> List<Text> {
-  mails_sent(address).filter(is_notice).map(mail => mail.header("subject"))
-}
-
-fn tokens_sent(address: Str) -> List<Text> {
-  mails_sent(address).filter(mail => not is_notice(mail)).map(mail => {
-    token = mail.body.lines().filter_map(line => line.strip_prefix("Token: ")).first()
-    Text(token else panic("the mail has no token"))
-  })
-}
-
-fn new_token(address: Str) -> Text {
-  count_before = tokens_sent(address).size
-  reset(address)
-  tokens_sent(address).get(count_before) else panic("no token was sent")
-}
-
-fn confirm(address: Str, token: Str, password: Str = "a new password") -> Text {
-  send("front end", "CONFIRM {address} {token} {password}")
-}
-
-fn log_in(address: Str, password: Str) -> Text { send("front end", "LOGIN {address} {password}") }
-
-fn is_saved(address: Str) -> Bool {
-  stored_rows().any(row => row.key.contains(address) or row.value.contains(address))
-}
-
-// Cuts the power and starts again, with new connections.
-fn restart() {
-  power_loss()
-  start([])
-  scenarios.close("front end")
-}
 
 // ## Accounts and the protocol
 
@@ -254,10 +173,6 @@ fn fill_queue() {
   }
 }
 
-fn reset_all() -> List<Text> {
-  tasks.map([ann, bo, nobody], address => send(address, "RESET {address}"))
-}
-
 test "a full queue refuses every address alike, and takes requests again as it drains" {
   set_time_limit(120s)
   scenarios.run(flooded_main, settings: settings(), () => {
@@ -284,7 +199,7 @@ test "an account gets three tokens in an hour, whatever the spelling, and despit
     for address in [ann, "Ann@example.com", "ann@EXAMPLE.com", "ANN@example.com"] { reset(address) }
     expect tokens_sent(ann).size == 3
 
-    restart()
+    cut_power()
     wait(59m, jumps: 10)
     for address in [ann, ann, ann, bo] { reset(address) }
     expect tokens_sent(ann).size == 3 and tokens_sent(bo).size == 1
@@ -468,9 +383,9 @@ test "a token works once, and only for its own account" {
   with_accounts(() => {
     (token, _) = (new_token(ann), new_token(bo))
     for address in [bo, nobody] { expect confirm(address, token) == "ERR bad_token" }
-    restart()
+    cut_power()
     expect confirm(ann, token) == "OK"
-    restart()
+    cut_power()
     expect confirm(ann, token, "another password") == "ERR bad_token"
     expect log_in(ann, "a new password") == "OK"
   })
@@ -541,7 +456,7 @@ test "adding an account again doesn't clear its password or its limit" {
     for _ in 0..2 { reset(ann) }
     expect confirm(ann, new_token(ann)) == "OK"
     expect add(ann) == "OK"
-    restart()
+    cut_power()
     reset(ann)
     expect log_in(ann, "a new password") == "OK" and tokens_sent(ann).size == 3
   })
@@ -594,30 +509,6 @@ test "a token goes only to its owner's mail, and neither it nor a password is lo
 
 // ## Locking
 
-const first_password = "correct horse battery"
-
-// Runs `scenario` just after Ann has used her first token, and been told so.
-fn with_password(scenario: fn()) {
-  with_server(() => {
-    expect add(ann) == "OK" and confirm(ann, new_token(ann), first_password) == "OK"
-    wait(1s)
-    expect notices_sent(ann) == [changed]
-    scenario()
-  })
-}
-
-// Kills the server and starts it again, with new connections.
-fn crash(open_connections: [Text]) {
-  kill()
-  start([])
-  for connection in open_connections { scenarios.close(connection) }
-}
-
-fn old_secrets_are_dead(token: Str) -> Bool {
-  log_in(ann, first_password) == "ERR bad_login"
-    and confirm(ann, token, "a brand new password") == "ERR bad_token"
-}
-
 test "a lock ends the password and the token for good, and after UNLOCK the owner resets as usual" {
   with_password(() => {
     second = new_token(ann)
@@ -652,7 +543,7 @@ test "a lock ends the password and the token for good, and after UNLOCK the owne
 test "neither time nor a power cut lifts a lock" {
   with_password(() => {
     expect lock(ann) == "OK"
-    restart()
+    cut_power()
     wait(24h * 40, jumps: 10)
     reset(ann)
     expect tokens_sent(ann).size == 1 and log_in(ann, first_password) == "ERR bad_login"
@@ -893,33 +784,6 @@ test "a notice that's been deferred for days holds up no token, nor another acco
 
 // ## Mail that's refused
 
-// Like `with_accounts`, but with the relay in picky_relay.tests.
-fn with_picky_relay(scenario: fn()) {
-  relay: Text = "127.0.0.1:{picky_relay.relay_port.number()}"
-  scenarios.run(main, settings: settings(relay), beside: picky_relay.serve, () => {
-    for address in [ann, bo] { expect add(address) == "OK" }
-    scenario()
-  })
-}
-
-fn refuse(stage: Stage, reply: Str, to: Str = "", delay: Duration = 0s) {
-  PickyRelay.refuse(Refusal { stage, reply, to, delay })
-}
-
-fn notices_taken(address: Str) -> List<Text> {
-  PickyRelay.taken(address).filter(mail => mail.token is none).map(mail => mail.subject)
-}
-
-fn tokens_taken(address: Str) -> List<Text> {
-  PickyRelay.taken(address).filter_map(mail => mail.token)
-}
-
-// Whether the relay has taken just one token for this address, and it works.
-fn has_working_token(address: Str) -> Bool {
-  scenarios.close("front end")
-  tokens_taken(address) is [token] and confirm(address, token) == "OK"
-}
-
 test "a minute of refusals loses neither a notice nor a token" {
   with_picky_relay(() => {
     (stage, reply) = each(
@@ -1024,18 +888,6 @@ test "no refusal that ends within its hour, and its three tokens, loses a token'
 }
 
 // ## Backlogs
-
-fn customer(number: Int) -> Text { "customer{number}@example.com" }
-
-// Sends this command for each address, `gap` apart and up to 200 at once, and expects OK.
-fn tell_all(addresses: [Text], command: Str, gap: Duration = 0s) {
-  key: Text = if command == "RESET" { "" } else { " {staff_key}" }
-  for batch in addresses.map(address => Text("{command} {address}{key}")).chunks(200) {
-    for socket in send_all(batch, gap) { expect next_reply(socket) == "OK\n" }
-  }
-}
-
-fn tell_customers(count: Size, command: Str) { tell_all(List.filled_by(count, customer), command) }
 
 test "a token comes within five seconds behind 3,000 that the relay won't take, and they follow" {
   set_time_limit(120s)
@@ -1386,32 +1238,6 @@ test "whichever wins a race with REMOVE and ADD, no old password or token outliv
 
 // ## What a stranger can learn
 
-type Standing =
-  | no_account
-  | no_password
-  | has_password_and_token
-  | throttled
-  | logged_in
-  | locked
-  | removed
-
-// Gives Ann's address this standing.
-fn set_up(standing: Standing) {
-  if standing is not :no_account { expect add(ann) == "OK" }
-  if standing is :has_password_and_token | :logged_in | :locked | :removed {
-    expect confirm(ann, new_token(ann)) == "OK"
-  }
-
-  match standing {
-    :no_account | :no_password => {}
-    :has_password_and_token => reset(ann)
-    :throttled => for _ in 0..3 { reset(ann) }
-    :logged_in => expect log_in(ann, "a new password") == "OK"
-    :locked => expect lock(ann) == "OK"
-    :removed => expect remove(ann) == "OK"
-  }
-}
-
 type Probe =
   | request
   | guess_token
@@ -1454,17 +1280,6 @@ fn transcript(standing: Standing, probes: Probes) -> List<Text> {
   })
 
   seen
-}
-
-// Sends a request on a new connection, and expects its reply after just the least time, give or
-// take the simulator's 2 ms.
-fn send_timed(request: Str) -> Text {
-  socket = connect()
-  began = Clock.monotonic()
-  socket.add("{request}\n".bytes)
-  reply = next_reply(socket)
-  expect 100ms <= Clock.monotonic() - began <= 102ms
-  reply
 }
 
 test "no series of probes tells an account from no account" (probes: Probes) {
@@ -1515,23 +1330,6 @@ test "a full disk refuses even the removal that takes away most" {
       wait(5s)
     }
   })
-}
-
-// Sends each request on a connection of its own, `gap` apart, and doesn't wait for the replies.
-fn send_all(requests: [Text], gap: Duration = 0s) -> List<net.Conn> {
-  sockets = requests.map(_ => connect())
-  for i, socket in sockets {
-    socket.add("{requests[i]}\n".bytes)
-    _ = tasks.sleep(gap)
-  }
-
-  sockets
-}
-
-// Returns the time since `since`, and moves that up to now.
-fn lap(edit since: MonotonicTime) -> Duration {
-  now = Clock.monotonic()
-  now - replace(edit since, now)
 }
 
 // Guesses at Ann's password behind a crowd of other wrong logins, and then again once they've gone.
@@ -1642,11 +1440,6 @@ test "nor does the time of my own mail show a little work for another's" {
 }
 
 // ## Order and timing
-
-// `write_bytes` lingers after a reply, so a test of exact timing needs a plain socket.
-fn connect() -> net.Conn { net.connect("127.0.0.1", scenarios.port) }
-
-fn next_reply(socket: net.Conn) -> Text { (socket.next() else []).utf8_lossy() }
 
 test "a connection's replies are in order, whether its requests are slow or quick" {
   with_accounts(() => {
