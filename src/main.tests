@@ -8,13 +8,14 @@ import server/jobs
 import server/rules
 import server/saved_state
 import server/scenarios {
-  checkpoint, kill, move_clock, power_loss, send_sigterm, set_disk_fault, set_peer, start,
-  stored_rows, wait, write_bytes,
+  checkpoint, kill, move_clock, send_sigterm, set_disk_fault, set_peer, start, stored_rows, wait,
+  write_bytes,
 }
 import ./address { Address }
 import ./scenes/helpers/client {
-  add, ann, bo, confirm, connect, customer, lap, lock, log_in, next_reply, nobody, remove, reset,
-  reset_all, send, send_all, send_timed, staff_key, tell_all, tell_customers, unlock,
+  add, ann, bo, confirm, connect, Connections, customer, hang_up, lap, lock, log_in, next_reply,
+  nobody, remove, reset, reset_all, send, send_all, send_timed, staff_key, tell_all, tell_customers,
+  unlock,
 }
 import ./scenes/helpers/mailbox {
   changed, has_working_token, locked, mails_sent, new_token, notices_sent, notices_taken,
@@ -26,7 +27,7 @@ import ./scenes/helpers/setup {
   Standing, with_accounts, with_password, with_picky_relay, with_server,
 }
 
-with scenarios, PickyRelay = picky_relay.new()
+with scenarios, Connections = client.new(), PickyRelay = picky_relay.new()
 
 // ## Accounts and the protocol
 
@@ -34,8 +35,7 @@ test "staff add an account once, however it's spelled, and it's kept" {
   with_server(() => {
     expect add(ann) == "OK"
     expect add("ANN@example.com") == "OK"
-    power_loss()
-    start([])
+    cut_power()
     expect stored_rows("accounts").size == 1
   })
 }
@@ -233,9 +233,7 @@ test "requests outlast a relay's outage and restarts, and are still limited when
     set_peer("relay", :down)
     for _ in 0..2 {
       for _ in 0..4 { reset(ann) }
-      kill()
-      start([])
-      scenarios.close("front end")
+      crash()
     }
 
     expect tokens_sent(ann).is_empty()
@@ -258,7 +256,6 @@ test "however the relay fails for up to nine minutes, a token that works follows
 
     set_peer("relay", :ok)
     wait(20m, jumps: 20)
-    scenarios.close("front end")
     expect tokens_sent(ann).size == lost + 1
     expect tokens_sent(ann).last() is some(token) and confirm(ann, token) == "OK"
   })
@@ -284,7 +281,6 @@ test "a mail that's waiting goes even if the clock is set back" {
     move_clock(-each(30s, 4m, 6m, 24h * 365))
     set_peer("relay", :ok)
     wait(10m)
-    scenarios.close("front end")
     expect tokens_sent(ann) is [token] and confirm(ann, token) == "OK"
   })
 }
@@ -395,7 +391,6 @@ test "a token lasts an hour" {
   with_accounts(() => {
     (anns, bos) = (new_token(ann), new_token(bo))
     wait(59m, jumps: 10)
-    scenarios.close("front end")
     expect confirm(ann, anns) == "OK"
     wait(1m)
     expect confirm(bo, bos) == "ERR bad_token"
@@ -523,7 +518,7 @@ test "a lock ends the password and the token for good, and after UNLOCK the owne
     expect lock(ann) == "OK" and add(ann) == "OK"
     wait(1m)
     expect since.outgoing_calls("MAIL").size == 1
-    crash(["staff", "front end"])
+    crash()
     expect old_secrets_are_dead(second)
 
     expect unlock(ann) == "OK" and old_secrets_are_dead(second)
@@ -621,7 +616,6 @@ test "requests that are dropped because of a lock don't count against the three"
     for _ in 0..3 { reset(ann) }
     set_peer("relay", :ok)
     wait(20m, jumps: 20)
-    for connection in ["staff", "front end"] { scenarios.close(connection) }
 
     expect unlock(ann) == "OK" and tokens_sent(ann).size == 1
     for _ in 0..3 { reset(ann) }
@@ -644,7 +638,6 @@ test "a lock that comes while the relay is taking a token's mail stops that toke
 
     set_disk_fault(:ok)
     wait(20m, jumps: 20)
-    for connection in ["staff", "front end"] { scenarios.close(connection) }
     expect unlock(ann) == "OK"
     for token in tokens_sent(ann) { expect confirm(ann, token) == "ERR bad_token" }
 
@@ -666,7 +659,6 @@ test "whichever wins a race with LOCK, no password or token outlives it" {
     expect replies[2] == "OK"
     expect notices_sent(ann)[1..] == if replies[0] == "OK" { [changed, locked] } else { [locked] }
 
-    for connection in ["staff", "front end"] { scenarios.close(connection) }
     tokens = tokens_sent(ann)
     for _ in 0..2 {
       expect log_in(ann, "the thief's password") == "ERR bad_login"
@@ -707,7 +699,7 @@ test "notices outlast an outage and a crash, and come in order with the times of
       expect send(command, "{command} {ann} {staff_key}") == "OK"
     }
 
-    crash([])
+    crash()
     wait(each(170m, 24h), jumps: 300)
     set_peer("relay", :ok)
     wait(20m, jumps: 20)
@@ -759,7 +751,6 @@ test "a notice that's refused after a day is dropped and logged, and the next on
 
     set_peer("relay", :ok)
     since_refusal = checkpoint()
-    scenarios.close("staff")
     expect unlock(ann) == "OK"
     wait(1h, jumps: 10)
     expect since_refusal.outgoing_calls("MAIL").map(mail => mail.header("subject")) == [unlocked]
@@ -772,7 +763,6 @@ test "a notice that's been deferred for days holds up no token, nor another acco
     set_peer("relay", :status(451))
     expect lock(ann) == "OK" and unlock(ann) == "OK"
     wait(24h * 4, jumps: 50)
-    scenarios.close("staff")
     set_peer("relay", :ok)
     expect confirm(ann, new_token(ann)) == "OK" and lock(bo) == "OK"
     wait(1s)
@@ -812,7 +802,6 @@ test "a refused notice is dropped once its change is a day old, and the next one
     refuse(:recipient, "550 5.1.1 No such user", to: ann)
     expect lock(ann) == "OK"
     wait(12h, jumps: 50)
-    scenarios.close("staff")
     expect unlock(ann) == "OK"
     wait(11h, jumps: 50)
     expect not since.was_logged("dropped")
@@ -921,7 +910,6 @@ test "however the relay keeps failing other people's mail, a new token or notice
     refuse(stage, "{code} No", to: "customer", delay: 1s * seconds)
     for command in ["ADD", "LOCK", "UNLOCK", "RESET"] { tell_customers(crowd, command) }
     wait(1s + 1s * seconds * crowd.ceil_div(8))
-    scenarios.close("staff")
 
     // These are spread over the time in which the crowd's mail is tried again.
     for i in 0..20 {
@@ -956,7 +944,7 @@ test "a spell of full memory refuses every address alike, and loses no mail that
     runtime.simulate_memory_shortage(true)
     expect reset_all().all(reply => reply == "ERR unavailable")
     wait(10s)
-    if is_restarted { crash([]) }
+    if is_restarted { crash() }
     PickyRelay.mend()
     wait(1m)
     runtime.simulate_memory_shortage(false)
@@ -981,7 +969,7 @@ test "a removal ends the password and the token for good, even if the address is
     reset(ann)
     expect unlock(ann) == "OK" and lock(ann) == "OK" and remove(ann) == "OK"
     wait(1m)
-    crash(["staff", "front end"])
+    crash()
     expect old_secrets_are_dead(second)
 
     expect add(ann) == "OK" and old_secrets_are_dead(second)
@@ -1012,7 +1000,7 @@ test "notices that were waiting at a removal still go out in order, and a reques
     set_peer("relay", :down)
     expect send("front end", "RESET {ann}") == "OK"
     expect lock(ann) == "OK" and unlock(ann) == "OK" and remove(ann) == "OK"
-    crash([])
+    crash()
     wait(each(5m, 3h), jumps: 30)
     set_peer("relay", :ok)
     wait(20m, jumps: 20)
@@ -1038,9 +1026,8 @@ test "removing an account and adding it again doesn't get its owner a fourth tok
   with_accounts(() => {
     for _ in 0..3 { reset(ann) }
     expect remove(ann) == "OK"
-    if each(false, true) { crash([]) }
+    if each(false, true) { crash() }
     wait(59m, jumps: 10)
-    for connection in ["staff", "front end"] { scenarios.close(connection) }
     expect add(ann) == "OK"
     for _ in 0..3 { reset(ann) }
     expect tokens_sent(ann).size == 3
@@ -1058,7 +1045,6 @@ test "a new account at once gets no fourth token, and gets one 61 minutes after 
     wait(61m, jumps: 10)
     expect tokens_sent(ann).size == 3
 
-    scenarios.close("front end")
     expect confirm(ann, new_token(ann)) == "OK"
   })
 }
@@ -1071,7 +1057,6 @@ test "a removed account's requests that got no token don't count against a new o
     for _ in 0..3 { reset(ann) }
     set_peer("relay", :ok)
     wait(20m, jumps: 20)
-    for connection in ["staff", "front end"] { scenarios.close(connection) }
 
     expect add(ann) == "OK" and tokens_sent(ann).is_empty()
     for _ in 0..4 { reset(ann) }
@@ -1086,11 +1071,10 @@ test "an hour after its removal nothing of an account is saved, unless it's been
     }
 
     expect add(bo) == "OK"
-    if each(false, true) { crash([]) }
+    if each(false, true) { crash() }
     wait(61m, jumps: 10)
     expect not is_saved(ann)
 
-    for connection in ["staff", "front end"] { scenarios.close(connection) }
     expect add(ann) == "OK"
     for address in [ann, bo] { expect confirm(address, new_token(address)) == "OK" }
   })
@@ -1102,9 +1086,8 @@ test "a request whose mail never went doesn't keep a removed address in the data
     refuse(stage, reply)
     reset(ann)
     wait(each(1m, 2h), jumps: 24)
-    scenarios.close("staff")
     expect is_saved(ann) and remove(ann) == "OK"
-    if each(false, true) { crash([]) }
+    if each(false, true) { crash() }
     wait(61m, jumps: 12)
     expect not is_saved(ann) and PickyRelay.taken(ann).is_empty()
   })
@@ -1184,7 +1167,7 @@ test "whatever came before, no row has an address 61 minutes after its removal" 
         :replace_account => for command in ["REMOVE", "ADD"] {
           expect send_timed("{command} {ann} {staff_key}") == "OK\n"
         }
-        :crash => crash([])
+        :crash => crash()
       }
 
       wait(1m * Int(episode.minutes_after), jumps: 5)
@@ -1207,7 +1190,6 @@ test "a removal that comes while the relay is taking a token's mail stops that t
 
     set_disk_fault(:ok)
     wait(20m, jumps: 20)
-    for connection in ["staff", "front end"] { scenarios.close(connection) }
     expect add(ann) == "OK"
     for token in tokens_sent(ann) { expect confirm(ann, token) == "ERR bad_token" }
 
@@ -1272,8 +1254,7 @@ fn transcript(standing: Standing, probes: Probes) -> List<Text> {
         :mend_disk => set_disk_fault(:ok)
         :cut_power => {
           set_disk_fault(:ok)
-          power_loss()
-          start([])
+          cut_power()
         }
       }
     }
@@ -1640,12 +1621,11 @@ test "whatever fails, a token is spent and a notice sent exactly when the passwo
     reply = simulate(() => send("first", "CONFIRM {ann} {token} the first password"))
     if reply != "OK" { wait(1m) }  // The change may still be on its way to the disk.
 
-    scenarios.close("front end")
+    hang_up()  // The fault may have been a crash.
     was_set = log_in(ann, "the first password") == "OK"
     expect was_set or reply != "OK"
     wait(20m, jumps: 10)
     expect notices_sent(ann).has(changed) == was_set
-    scenarios.close("front end")
     expect confirm(ann, token) == if was_set { "ERR bad_token" } else { "OK" }
   })
 }
@@ -1660,7 +1640,6 @@ test "whatever fails, an account is locked exactly when its owner is told so" {
     })
 
     wait(20m, jumps: 10)
-    for connection in ["staff", "front end"] { scenarios.close(connection) }
     was_locked = log_in(ann, first_password) != "OK"
     expect was_locked or reply != "OK"
     expect notices_sent(ann).has(locked) == was_locked
@@ -1684,7 +1663,6 @@ test "whatever fails, a removal takes all or nothing, and loses no notice" {
     })
 
     wait(20m, jumps: 10)
-    for connection in ["staff", "front end"] { scenarios.close(connection) }
     was_removed = log_in(ann, "a new password") != "OK"
     expect was_removed or reply != "OK"
     expect notices_sent(ann).last_items(3) == [locked, unlocked, changed]

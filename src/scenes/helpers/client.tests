@@ -11,11 +11,39 @@ pub const nobody = "nobody@example.com"
 pub fn customer(number: Int) -> Text { "customer{number}@example.com" }
 
 // ## Requests on named connections
+//
+// Like a real front end, `send` keeps a connection open between requests. It never retries, so a
+// scene fails if the server hangs up when it shouldn't.
 
-// Sends a request on the named connection, which stays open. Returns the reply, which is empty if
-// there wasn't one.
+// The server closes a connection that's idle for five minutes, so `send` replaces one before that.
+const max_idle_time = 4m
+
+pub shared port Connections = LastUses { last_use, note_use, take_names }
+
+pub type LastUses { by_name: Map<Text, MonotonicTime> = Map() }
+
+pub fn new() -> LastUses { LastUses {} }
+
+fn LastUses.last_use(self, name: Str) -> MonotonicTime? { @by_name.get(name) }
+
+fn LastUses.note_use(edit self, name: Str, now: MonotonicTime) { @by_name[name] = now }
+
+fn LastUses.take_names(edit self) -> List<Text> { replace(edit @by_name, Map()).keys() }
+
+// Returns the reply, which is empty if there wasn't one.
 pub fn send(connection: Str, request: Str) -> Text {
-  write_bytes(connection, "{request}\n", 10s).bytes().utf8_lossy().trim_end()
+  if Connections.last_use(connection) is some(used) and Clock.monotonic() - used >= max_idle_time {
+    scenarios.close(connection)
+  }
+
+  reply = write_bytes(connection, "{request}\n", 10s)
+  Connections.note_use(connection, Clock.monotonic())
+  reply.bytes().utf8_lossy().trim_end()
+}
+
+// Closes them all. Call this once the server may have restarted, which leaves them dead.
+pub fn hang_up() {
+  for name in Connections.take_names() { scenarios.close(name) }
 }
 
 pub fn add(address: Str) -> Text { send("staff", "ADD {address} {staff_key}") }

@@ -44,6 +44,5 @@ pub fn tokens_taken(address: Str) -> List<Text> {
 
 // Whether the relay has taken just one token for this address, and it works.
 pub fn has_working_token(address: Str) -> Bool {
-  scenarios.close("front end")
   tokens_taken(address) is [token] and confirm(address, token) == "OK"
 }

@@ -1,7 +1,7 @@
 // Runs the real main on a simulated network, disk and clock, with the accounts that a scene needs.
 import server/scenarios { kill, power_loss, start, stored_rows, wait }
 import /src/main
-import ./client { add, ann, bo, confirm, lock, log_in, remove, reset, staff_key }
+import ./client { add, ann, bo, confirm, hang_up, lock, log_in, remove, reset, staff_key }
 import ./mailbox { changed, locked, new_token, notices_sent }
 import ./picky_relay { PickyRelay, Refusal, Stage }
 
@@ -15,11 +15,26 @@ pub fn settings(relay: Text? = none) -> List<Text> {
   ]
 }
 
-pub fn with_server(scenario: fn()) { scenarios.run(main.main, settings: settings(), scenario) }
+// Runs `scenario` on a server with no accounts.
+pub fn with_server(scenario: fn()) {
+  scenarios.run(main.main, settings: settings(), () => {
+    scenario()
+    hang_up()  // A test may go on to run another server.
+  })
+}
 
 // Runs `scenario` on a server where Ann and Bo have accounts.
 pub fn with_accounts(scenario: fn()) {
   with_server(() => {
+    for address in [ann, bo] { expect add(address) == "OK" }
+    scenario()
+  })
+}
+
+// Like `with_accounts`, but with the relay in picky_relay.tests.
+pub fn with_picky_relay(scenario: fn()) {
+  relay: Text = "127.0.0.1:{picky_relay.relay_port.number()}"
+  scenarios.run(main.main, settings: settings(relay), beside: picky_relay.serve, () => {
     for address in [ann, bo] { expect add(address) == "OK" }
     scenario()
   })
@@ -40,15 +55,6 @@ pub fn with_password(scenario: fn()) {
 pub fn old_secrets_are_dead(token: Str) -> Bool {
   log_in(ann, first_password) == "ERR bad_login"
     and confirm(ann, token, "a brand new password") == "ERR bad_token"
-}
-
-// Like `with_accounts`, but with the relay in picky_relay.tests.
-pub fn with_picky_relay(scenario: fn()) {
-  relay: Text = "127.0.0.1:{picky_relay.relay_port.number()}"
-  scenarios.run(main.main, settings: settings(relay), beside: picky_relay.serve, () => {
-    for address in [ann, bo] { expect add(address) == "OK" }
-    scenario()
-  })
 }
 
 pub fn refuse(stage: Stage, reply: Str, to: Str = "", delay: Duration = 0s) {
@@ -87,16 +93,16 @@ pub fn is_saved(address: Str) -> Bool {
   stored_rows().any(row => row.key.contains(address) or row.value.contains(address))
 }
 
-// Kills the server and starts it again, with new connections.
-pub fn crash(open_connections: [Text]) {
+// Kills the server, and starts it again.
+pub fn crash() {
   kill()
   start([])
-  for connection in open_connections { scenarios.close(connection) }
+  hang_up()
 }
 
-// Cuts the power and starts again, with new connections.
+// Like `crash`, but what wasn't synced to the disk is lost.
 pub fn cut_power() {
   power_loss()
   start([])
-  scenarios.close("front end")
+  hang_up()
 }
