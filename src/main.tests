@@ -18,8 +18,7 @@ import ./scenes/helpers/client {
   unlock,
 }
 import ./scenes/helpers/mailbox {
-  changed, has_working_token, locked, mails_sent, new_token, notices_sent, notices_taken,
-  tokens_sent, tokens_taken, unlocked,
+  changed, locked, mails_sent, new_token, notices_sent, only_token_works, tokens_sent, unlocked,
 }
 import ./scenes/helpers/picky_relay { PickyRelay, Stage }
 import ./scenes/helpers/setup {
@@ -281,7 +280,7 @@ test "a mail that's waiting goes even if the clock is set back" {
     move_clock(-each(30s, 4m, 6m, 24h * 365))
     set_peer("relay", :ok)
     wait(10m)
-    expect tokens_sent(ann) is [token] and confirm(ann, token) == "OK"
+    expect only_token_works(ann)
   })
 }
 
@@ -302,7 +301,7 @@ test "a shutdown while the relay is accepting a mail doesn't repeat it" {
     send_sigterm()
     start([])
     wait(20m, jumps: 20)
-    expect notices_taken(ann) == [locked] and has_working_token(bo)
+    expect notices_sent(ann) == [locked] and only_token_works(bo)
   })
 }
 
@@ -337,7 +336,7 @@ test "a token takes only the memory that was set aside when its request was take
     set_peer("relay", :ok)
     wait(1m)
     runtime.simulate_memory_shortage(false)
-    expect tokens_sent(ann) is [token] and confirm(ann, token) == "OK"
+    expect only_token_works(ann)
   })
 }
 
@@ -791,7 +790,7 @@ test "a minute of refusals loses neither a notice nor a token" {
     wait(1m)
     PickyRelay.mend()
     wait(14m, jumps: 14)
-    expect notices_taken(ann) == [locked] and has_working_token(bo)
+    expect notices_sent(ann) == [locked] and only_token_works(bo)
     expect not since.was_logged("dropped")
   })
 }
@@ -811,9 +810,9 @@ test "a refused notice is dropped once its change is a day old, and the next one
       and line.ends_with("dropped a notice to \"{ann}\", refused with 550: \"{locked}\"")
     PickyRelay.mend()
     wait(15m, jumps: 15)
-    expect notices_taken(ann) == [unlocked]
+    expect notices_sent(ann) == [unlocked]
     wait(24h, jumps: 10)
-    expect notices_taken(ann) == [unlocked]
+    expect notices_sent(ann) == [unlocked]
   })
 }
 
@@ -838,7 +837,7 @@ test "no refusal that ends within a day of its change loses a notice" (
     wait(2s)
     PickyRelay.mend()
     wait(15m, jumps: 5)
-    expect notices_taken(ann) == [locked, unlocked]
+    expect notices_sent(ann) == [locked, unlocked]
   })
 }
 
@@ -855,7 +854,7 @@ test "after a day any refusal drops a notice, and no deferral does" (
     wait(6m)
     PickyRelay.mend()
     wait(15m, jumps: 5)
-    expect notices_taken(ann) == if is_deferred { [locked] } else { [] }
+    expect notices_sent(ann) == if is_deferred { [locked] } else { [] }
     expect since.was_logged("dropped a notice to \"{ann}\", refused with {code}") != is_deferred
   })
 }
@@ -872,7 +871,7 @@ test "no refusal that ends within its hour, and its three tokens, loses a token'
     wait(1m * if stage is :last_line { minutes % 10 } else { minutes }, jumps: 12)
     PickyRelay.mend()
     wait(15m, jumps: 5)
-    expect has_working_token(bo)
+    expect only_token_works(bo)
   })
 }
 
@@ -886,11 +885,11 @@ test "a token comes within five seconds behind 3,000 that the relay won't take, 
     wait(10s)
     reset(ann)
     wait(3s)
-    expect has_working_token(ann)
+    expect only_token_works(ann)
 
     PickyRelay.mend()
     wait(15m, jumps: 15)
-    for i in 0..3_000 { expect tokens_taken(customer(i)).size == 1 }
+    for i in 0..3_000 { expect tokens_sent(customer(i)).size == 1 }
   })
 }
 
@@ -916,7 +915,7 @@ test "however the relay keeps failing other people's mail, a new token or notice
       owner = "owner{i}@example.com"
       expect add(owner) == "OK" and lock(owner) == "OK" and unlock(owner) == "OK"
       reset(owner)
-      expect tokens_taken(owner).size == 1 and notices_taken(owner) == [locked, unlocked]
+      expect tokens_sent(owner).size == 1 and notices_sent(owner) == [locked, unlocked]
       wait(15s)
     }
   })
@@ -950,8 +949,8 @@ test "a spell of full memory refuses every address alike, and loses no mail that
     runtime.simulate_memory_shortage(false)
     wait(15m, jumps: 15)
     for i in 0..customers {
-      expect tokens_taken(customer(i)).size == requests
-      expect notices_taken(customer(i)) == if has_notices { [locked, unlocked] } else { [] }
+      expect tokens_sent(customer(i)).size == requests
+      expect notices_sent(customer(i)) == if has_notices { [locked, unlocked] } else { [] }
     }
   })
 }
@@ -1089,7 +1088,7 @@ test "a request whose mail never went doesn't keep a removed address in the data
     expect is_saved(ann) and remove(ann) == "OK"
     if each(false, true) { crash() }
     wait(61m, jumps: 12)
-    expect not is_saved(ann) and PickyRelay.taken(ann).is_empty()
+    expect not is_saved(ann) and mails_sent(ann).is_empty()
   })
 }
 
@@ -1133,7 +1132,7 @@ test "the mail that an earlier build left waiting is sent" {
     start(["EARLIER=1"])
     wait(1m)
     expect notices_sent(bo) == [locked]
-    expect tokens_sent(ann) is [token] and confirm(ann, token) == "OK"
+    expect only_token_works(ann)
   })
 }
 

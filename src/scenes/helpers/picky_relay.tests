@@ -12,7 +12,7 @@ pub type Stage = greeting | hello | sender | recipient | data | last_line
 pub data Refusal { stage: Stage, reply: Text, to: Text = "", delay: Duration = 0s }
 
 // A mail that the relay has accepted.
-pub data Taken { subject: Text, token: Text?, at: MonotonicTime }
+pub data Taken { subject: Text, body: Text, at: MonotonicTime }
 
 pub shared port PickyRelay = Script {
   refuse,
@@ -93,10 +93,10 @@ fn converse(client: net.Conn) {
         is_going_well = answer(client, :recipient, to)
       }
       "DATA" => if answer(client, :data, to, "354 go on") {
-        (subject, token) = read_mail(client, edit lines) else return
+        (subject, body) = read_mail(client, edit lines) else return
         _ = tasks.sleep(PickyRelay.time_to_accept(Clock.monotonic()))
         if answer(client, :last_line, to) {
-          PickyRelay.accept(to, Taken { subject, token, at: Clock.monotonic() })
+          PickyRelay.accept(to, Taken { subject, body, at: Clock.monotonic() })
         }
       }
       else => client.add("250 ok\r\n".bytes)
@@ -116,14 +116,21 @@ fn answer(client: net.Conn, stage: Stage, to: Str, usual: Str = "250 ok") -> Boo
   false
 }
 
-// Returns the mail's subject and any token, or none if it's withdrawn.
-fn read_mail(client: net.Conn, edit lines: streams.LineReader) -> (Text, Text?)? {
-  var subject = "", token: Text? = none
+// Returns the mail's subject and its body, or none if it's withdrawn.
+fn read_mail(client: net.Conn, edit lines: streams.LineReader) -> (Text, Text)? {
+  var text = ""
   while client.next_line(edit lines) {
     line = lines.line().utf8_lossy()
-    if line == "." { return (subject, token) }
-    if line.strip_prefix("Subject: ") is some(rest) { subject = rest }
-    if line.strip_prefix("Token: ") is some(rest) { token = Text(rest) }
+    if line == "." {
+      (head, body) = text.cut_text("\n\n")
+      subject = head.lines().filter_map(header => header.strip_prefix("Subject: ")).first()
+      return (
+        Text(subject else panic("it has no subject")),
+        Text(body else panic("it has no body")),
+      )
+    }
+
+    text.add("{line}\n")
   }
 
   none
