@@ -627,17 +627,19 @@ test "requests that are dropped because of a lock don't count against the three"
   })
 }
 
-test "a lock that comes while the relay is taking a token's mail stops that token" {
+// The gaps put the staff's command at each point of the second in which the token is mailed.
+test "a lock or a removal that comes while the relay is taking a token's mail stops that token" {
   with_password(() => {
+    (shut, reopen) = each(("LOCK", "UNLOCK"), ("REMOVE", "ADD"))
     set_disk_fault(:slow(300ms))
     gap = 50ms * each(0..36)
-    for socket in send_all(["RESET {ann}", "LOCK {ann} {staff_key}"], gap) {
+    for socket in send_all(["RESET {ann}", "{shut} {ann} {staff_key}"], gap) {
       expect next_reply(socket) == "OK\n"
     }
 
     set_disk_fault(:ok)
     wait(20m, jumps: 20)
-    expect unlock(ann) == "OK"
+    expect send("staff", "{reopen} {ann} {staff_key}") == "OK"
     for token in tokens_sent(ann) { expect confirm(ann, token) == "ERR bad_token" }
 
     for _ in 0..3 { reset(ann) }
@@ -1176,24 +1178,6 @@ test "whatever came before, no row has an address 61 minutes after its removal" 
     if history.any(episode => episode.deed is :lock) { PickyRelay.mend() }  // Notices may keep it.
     wait(61m, jumps: 12)
     expect not is_saved(ann)
-  })
-}
-
-test "a removal that comes while the relay is taking a token's mail stops that token" {
-  with_password(() => {
-    set_disk_fault(:slow(300ms))
-    gap = 50ms * each(0..36)
-    for socket in send_all(["RESET {ann}", "REMOVE {ann} {staff_key}"], gap) {
-      expect next_reply(socket) == "OK\n"
-    }
-
-    set_disk_fault(:ok)
-    wait(20m, jumps: 20)
-    expect add(ann) == "OK"
-    for token in tokens_sent(ann) { expect confirm(ann, token) == "ERR bad_token" }
-
-    for _ in 0..3 { reset(ann) }
-    expect tokens_sent(ann).size == 3
   })
 }
 
