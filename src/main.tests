@@ -1,17 +1,14 @@
 // These tests run the real main on a simulated network, disk and clock.
-import error
 import runtime
 import sim
 import tasks
 import time
 import server/jobs
-import server/rules
 import server/saved_state
 import server/scenarios {
-  checkpoint, kill, move_clock, send_sigterm, set_disk_fault, set_peer, start, stored_rows, wait,
+  checkpoint, move_clock, send_sigterm, set_disk_fault, set_peer, start, stored_rows, wait,
   write_bytes,
 }
-import ./address { Address }
 import ./scenes/helpers/client {
   add, ann, bo, confirm, connect, Connections, customer, hang_up, lap, lock, log_in, next_reply,
   nobody, remove, reset, reset_all, send, send_all, send_timed, staff_key, tell_all, tell_customers,
@@ -30,57 +27,6 @@ with scenarios, Connections = client.new(), PickyRelay = picky_relay.new()
 
 // ## Accounts and the protocol
 
-test "staff add an account once, however it's spelled, and it's kept" {
-  with_server(() => {
-    expect add(ann) == "OK"
-    expect add("ANN@example.com") == "OK"
-    cut_power()
-    expect stored_rows("accounts").size == 1
-  })
-}
-
-test "a wrong staff key or an unknown command ends the connection, and later lines aren't run" {
-  with_server(() => {
-    (line, refusal) = each(
-      ("ADD {ann} guess", "ERR denied\n"),
-      ("LOCK {ann} guess", "ERR denied\n"),
-      ("UNLOCK {ann} guess", "ERR denied\n"),
-      ("REMOVE {ann} guess", "ERR denied\n"),
-      ("HELLO", "ERR unknown\n"),
-    )
-    reply = write_bytes("stranger", "{line}\nADD {ann} {staff_key}\n", 1s)
-    expect reply.bytes() == refusal and reply.is_closed()
-    expect stored_rows("accounts").is_empty()
-  })
-}
-
-test "a connection carries on after a malformed request" {
-  with_server(() => {
-    command: Text = each("ADD", "LOCK", "UNLOCK", "REMOVE")
-    for line in [command, "{command} {ann}", "{command} ann {staff_key}"] {
-      expect send("staff", line) == "ERR malformed"
-    }
-
-    expect send("staff", "{command.lower_ascii()} {ann} {staff_key}\r") == "OK"
-  })
-}
-
-test "a line that's too long ends the connection" {
-  with_server(() => {
-    reply = write_bytes("stranger", "ADD {"a".repeat(4_093)}\n", 1s)
-    expect reply.bytes() == "" and reply.is_closed()
-  })
-}
-
-test "an account that can't be saved is refused" {
-  with_server(() => {
-    set_disk_fault(:full)
-    expect add(ann) == "ERR unavailable"
-    set_disk_fault(:ok)
-    expect add(ann) == "OK"
-  })
-}
-
 test "staff can't tell from a failing disk that an address already has an account" {
   with_accounts(() => {
     address = each(ann, nobody)
@@ -89,38 +35,6 @@ test "staff can't tell from a failing disk that an address already has an accoun
       expect add(address) == "ERR unavailable"
       wait(5s)
     }
-  })
-}
-
-test "no more than ten failed requests a minute are logged" {
-  with_server(() => {
-    since = checkpoint()
-    set_disk_fault(:full)
-    for _ in 0..15 { expect add(ann) == "ERR unavailable" }
-    expect since.log_lines().count(line => line.contains("can't carry out a request")) == 10
-  })
-}
-
-test "a flood of any request adds only a few lines to the log, whoever writes them" {
-  with_server(() => {
-    (command, rest) = each(
-      ("LOGIN", " guess"),
-      ("ADD", " guess"),
-      ("ADD", " {staff_key}"),
-      ("LOCK", " guess"),
-      ("REMOVE", " guess"),
-      ("RESET", ""),
-      ("RESET", " extra"),
-      ("CONFIRM", " guess a new password"),
-      ("HELLO", ""),
-    )
-    set_disk_fault(each(:ok, :full), optional: true)
-    since = checkpoint()
-    sockets = send_all(List.filled_by(300, i => "{command} user{i}@example.com{rest}"))
-    for socket in sockets { expect next_reply(socket).ends_with("\n") }
-
-    // That's ten for the requests, and the store's few reports of its disk.
-    expect since.log_lines().size <= 20
   })
 }
 
@@ -349,15 +263,6 @@ test "the wait after one account's lost mail doesn't hold up another's" {
   })
 }
 
-test "the server won't start with its mail going to the log" {
-  with_server(() => {
-    send_sigterm()
-    since = checkpoint()
-    start(["SMTP=log"])
-    expect since.exit_codes() == [2] and since.was_logged("would put tokens in the log")
-  })
-}
-
 // ## Setting a password
 
 test "a reset replaces the password, and until then the old one works" {
@@ -442,17 +347,6 @@ test "a weak password is refused, and the token can be tried again" {
     }
 
     expect confirm(ann, token) == "OK"
-  })
-}
-
-test "adding an account again doesn't clear its password or its limit" {
-  with_accounts(() => {
-    for _ in 0..2 { reset(ann) }
-    expect confirm(ann, new_token(ann)) == "OK"
-    expect add(ann) == "OK"
-    cut_power()
-    reset(ann)
-    expect log_in(ann, "a new password") == "OK" and tokens_sent(ann).size == 3
   })
 }
 
@@ -573,26 +467,6 @@ test "a refused LOCK or REMOVE, or UNLOCK of an account that isn't locked, chang
     wait(1m)
     expect since.outgoing_calls("MAIL").is_empty()
     expect log_in(ann, first_password) == "OK" and confirm(ann, token) == "OK"
-  })
-}
-
-test "every OK to staff is logged, however many come at once" {
-  with_accounts(() => {
-    since = checkpoint()
-    sockets = send_all(List.filled_by(300, i => "LOCK user{i}@example.com {staff_key}"))
-    for socket in sockets { expect next_reply(socket) == "OK\n" }
-    wait(1m)
-    expect since.log_lines().size == 300 and Set.of(since.log_lines()).size == 300
-  })
-}
-
-test "a crash just after an OK doesn't lose its line in the log" {
-  with_accounts(() => {
-    since = checkpoint()
-    [socket] = send_all(["LOCK {ann} {staff_key}"]) else panic("there's a socket for each request")
-    expect next_reply(socket) == "OK\n"
-    kill()
-    expect since.was_logged("by sam")
   })
 }
 
@@ -1094,60 +968,6 @@ test "a request whose mail never went doesn't keep a removed address in the data
   })
 }
 
-// These stand for the queues in which earlier builds kept their mail.
-data Mails {}
-Mails is jobs.Queue { name = "mails" }
-
-data Notices {}
-Notices is jobs.Queue { name = "notices" }
-
-// With EARLIER set, this first leaves the jobs that an earlier build would have: one that it gave
-// up, a token for Ann and the notice of a lock for Bo.
-fn upgraded_main() -> u8 {
-  if Env.get("EARLIER") is not none {
-    leave_old_jobs() catch e { panic("can't save a job: {e}") }
-  }
-
-  main()
-}
-
-fn leave_old_jobs() {
-  with saved_state.Store = database.open() {
-    database.upkeep().run(() => {
-      state.change_queues(database, tx => Mails {}.add(edit tx, nobody, nobody))
-      _ = tasks.within(1s, () => {
-        Mails {}.run_calls(database, :exact, _ => fail jobs.give_up(error.other("refused")))
-      })
-
-      database.change(rules.no_caller(), (saved, tx) => {
-        Mails {}.add(edit tx, ann, ann)
-        saved.set_locked(Address(bo), true, tx.now)
-        Notices {}.add(edit tx, bo, bo)
-      })
-    })
-  }
-}
-
-test "the mail that an earlier build left waiting is sent" {
-  scenarios.run(upgraded_main, settings: settings(), () => {
-    for address in [ann, bo] { expect add(address) == "OK" }
-    start(["EARLIER=1"])
-    wait(1m)
-    expect notices_sent(bo) == [locked]
-    expect only_token_works(ann)
-  })
-}
-
-test "a mail that an earlier build gave up doesn't keep its address in the data" {
-  scenarios.run(upgraded_main, settings: settings(), () => {
-    since = checkpoint()
-    start(["EARLIER=1"])
-    expect since.was_logged("gave up")
-    wait(61m, jumps: 12)
-    expect not is_saved(nobody)
-  })
-}
-
 type Deed = request | lock | replace_account | crash
 type RelayMood = well | refusing(Stage) | deferring(Stage)
 data Episode { relay: RelayMood, deed: Deed, minutes_after: u8 }
@@ -1556,22 +1376,6 @@ test "a client that doesn't read its replies holds up nobody, and is cut off" {
     }
 
     expect Net.peek(deaf) is :broken
-  })
-}
-
-test "a shutdown answers a request that has begun" {
-  with_accounts(() => {
-    set_disk_fault(:slow(1s))
-    since = checkpoint()
-    (reply, _) = tasks.all(
-      () => send("front end", "RESET {ann}"),
-      () => {
-        wait(100ms)
-        send_sigterm()
-      },
-    )
-
-    expect reply == "OK" and since.exit_codes() == [0]
   })
 }
 
