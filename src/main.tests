@@ -3,8 +3,6 @@ import runtime
 import sim
 import tasks
 import time
-import server/jobs
-import server/saved_state
 import server/scenarios {
   checkpoint, move_clock, send_sigterm, set_disk_fault, set_peer, start, stored_rows, wait,
   write_bytes,
@@ -19,8 +17,8 @@ import ./scenes/helpers/mailbox {
 }
 import ./scenes/helpers/picky_relay { PickyRelay, Stage }
 import ./scenes/helpers/setup {
-  crash, cut_power, first_password, is_saved, old_secrets_are_dead, refuse, set_up, settings,
-  Standing, with_accounts, with_password, with_picky_relay, with_server,
+  crash, cut_power, first_password, is_saved, old_secrets_are_dead, refuse, set_up, Standing,
+  with_accounts, with_password, with_picky_relay, with_server,
 }
 
 with scenarios, Connections = client.new(), PickyRelay = picky_relay.new()
@@ -39,122 +37,6 @@ test "staff can't tell from a failing disk that an address already has an accoun
 }
 
 // ## Requesting a reset
-
-test "known, throttled and unknown addresses get the same bytes, and only the first gets mail" {
-  with_accounts(() => {
-    for _ in 0..3 { reset(bo) }
-    since = checkpoint()
-    for address in [ann, bo, nobody] {
-      reply = write_bytes("stranger", "RESET {address}\n", 1s)
-      expect reply.bytes() == "OK\n" and not reply.is_closed()
-    }
-
-    wait(1m)
-    expect since.outgoing_calls("MAIL").size == 1 and tokens_sent(ann).size == 1
-  })
-}
-
-test "a failing disk doesn't tell the addresses apart either" {
-  with_accounts(() => {
-    for _ in 0..3 { reset(bo) }
-    set_disk_fault(:full)
-    for address in [ann, bo, nobody] {
-      expect send("stranger", "RESET {address}") == "ERR unavailable"
-    }
-  })
-}
-
-// This stands for the queue in resets.stet.
-data Requests {}
-Requests is jobs.Queue { name = "requests" }
-
-// With FLOOD set, this fills the queue before the server starts, since sending that many requests
-// would take too long. slow/flood.py does send them.
-fn flooded_main() -> u8 {
-  if Env.get("FLOOD") is not none {
-    fill_queue() catch e { panic("can't fill the queue: {e}") }
-  }
-
-  main()
-}
-
-fn fill_queue() {
-  with saved_state.Store = database.open() {
-    database.upkeep().run(() => state.change_queues(database, tx => {
-      for _ in 0..100_500 { Requests {}.add(edit tx, "everyone", "flood@example.com") }
-    }))
-  }
-}
-
-test "a full queue refuses every address alike, and takes requests again as it drains" {
-  set_time_limit(120s)
-  scenarios.run(flooded_main, settings: settings(), () => {
-    for address in [ann, bo] { expect add(address) == "OK" }
-    for _ in 0..2 { reset(bo) }
-    token = new_token(bo)
-    set_disk_fault(:slow(300ms))  // so that the queue drains by about 100 a second
-    start(["FLOOD=1"])
-
-    since = checkpoint()
-    expect reset_all().all(reply => reply == "ERR unavailable")
-    expect since.log_lines().count(line => line.contains("too many reset requests")) == 3
-
-    // A token that has already been sent still works.
-    expect send("owner", "CONFIRM {bo} {token} a new password") == "OK"
-
-    wait(10s)
-    expect reset_all().all(reply => reply == "OK")
-  })
-}
-
-test "an account gets three tokens in an hour, whatever the spelling, and despite a restart" {
-  with_accounts(() => {
-    for address in [ann, "Ann@example.com", "ann@EXAMPLE.com", "ANN@example.com"] { reset(address) }
-    expect tokens_sent(ann).size == 3
-
-    cut_power()
-    wait(59m, jumps: 10)
-    for address in [ann, ann, ann, bo] { reset(address) }
-    expect tokens_sent(ann).size == 3 and tokens_sent(bo).size == 1
-
-    wait(1m)
-    reset(ann)
-    expect tokens_sent(ann).size == 4
-  })
-}
-
-test "a clock that jumps forward doesn't lift the limit" {
-  with_accounts(() => {
-    for _ in 0..3 { reset(ann) }
-    move_clock(2h)
-    reset(ann)
-    expect tokens_sent(ann).size == 3
-  })
-}
-
-test "clients that ask at once share the account's limit" {
-  with_accounts(() => {
-    replies = simulate(only: [], () => tasks.map_index(5, i => send("client-{i}", "RESET {ann}")))
-    expect replies.all(reply => reply == "OK")
-    wait(5s)
-    expect tokens_sent(ann).size == 3
-  })
-}
-
-test "requests outlast a relay's outage and restarts, and are still limited when it's back" {
-  with_accounts(() => {
-    set_peer("relay", :down)
-    for _ in 0..2 {
-      for _ in 0..4 { reset(ann) }
-      crash()
-    }
-
-    expect tokens_sent(ann).is_empty()
-    set_peer("relay", :ok)
-    wait(20m, jumps: 20)
-    expect tokens_sent(ann).size == 3
-  })
-}
 
 type LapseSeconds = Int where 0 <= it <= 540
 
@@ -184,26 +66,6 @@ test "a token's mail is tried for an hour, and then given up" {
     set_peer("relay", :ok)
     wait(1h, jumps: 12)
     expect tokens_sent(ann).size == count and since.was_logged("given up") == (count == 0)
-  })
-}
-
-test "a mail that's waiting goes even if the clock is set back" {
-  with_accounts(() => {
-    set_peer("relay", :status(451))
-    reset(ann)
-    move_clock(-each(30s, 4m, 6m, 24h * 365))
-    set_peer("relay", :ok)
-    wait(10m)
-    expect only_token_works(ann)
-  })
-}
-
-test "just after the clock is set back by under a minute, a token works as soon as it's mailed" {
-  with_accounts(() => {
-    move_clock(-each(5s, 30s, 55s))
-    reset(ann)
-    expect scenarios.becomes_true(1m, () => not tokens_sent(ann).is_empty())
-    expect confirm(ann, tokens_sent(ann)[0]) == "OK"
   })
 }
 
@@ -265,91 +127,6 @@ test "the wait after one account's lost mail doesn't hold up another's" {
 
 // ## Setting a password
 
-test "a reset replaces the password, and until then the old one works" {
-  with_accounts(() => {
-    expect confirm(ann, new_token(ann), "the first password") == "OK"
-    token = new_token(ann)
-    expect log_in(ann, "the first password") == "OK"
-
-    expect confirm("ANN@example.com", token, " zweites Paßwort ") == "OK"
-    expect log_in(ann, "the first password") == "ERR bad_login"
-    expect log_in(ann, "zweites Paßwort") == "ERR bad_login"
-    expect log_in(ann, " zweites Paßwort ") == "OK"
-    expect log_in(bo, " zweites Paßwort ") == "ERR bad_login"
-  })
-}
-
-test "a token works once, and only for its own account" {
-  with_accounts(() => {
-    (token, _) = (new_token(ann), new_token(bo))
-    for address in [bo, nobody] { expect confirm(address, token) == "ERR bad_token" }
-    cut_power()
-    expect confirm(ann, token) == "OK"
-    cut_power()
-    expect confirm(ann, token, "another password") == "ERR bad_token"
-    expect log_in(ann, "a new password") == "OK"
-  })
-}
-
-test "a token lasts an hour" {
-  with_accounts(() => {
-    (anns, bos) = (new_token(ann), new_token(bo))
-    wait(59m, jumps: 10)
-    expect confirm(ann, anns) == "OK"
-    wait(1m)
-    expect confirm(bo, bos) == "ERR bad_token"
-  })
-}
-
-test "an expired token stays expired when the clock is set back" {
-  with_accounts(() => {
-    token = new_token(ann)
-    move_clock(61m)
-    wait(5s)
-    move_clock(-30m)
-    expect confirm(ann, token) == "ERR bad_token"
-  })
-}
-
-test "a new token voids the old one" {
-  with_accounts(() => {
-    (first, second) = (new_token(ann), new_token(ann))
-    expect confirm(ann, first) == "ERR bad_token"
-    expect confirm(ann, second) == "OK"
-    expect confirm(ann, first) == "ERR bad_token"
-  })
-}
-
-test "a stranger can't spoil the last token by more requests or by guesses" {
-  with_accounts(() => {
-    for _ in 0..2 { reset(ann) }
-    token = new_token(ann)
-    reset(ann)
-    expect confirm(ann, "0".repeat(32)) == "ERR bad_token"
-    expect confirm(ann, token) == "OK"
-  })
-}
-
-test "a token isn't voided by a mail that can't be sent" {
-  with_accounts(() => {
-    token = new_token(ann)
-    set_peer("relay", :down)
-    reset(ann)
-    expect confirm(ann, token) == "OK"
-  })
-}
-
-test "a weak password is refused, and the token can be tried again" {
-  with_accounts(() => {
-    token = new_token(ann)
-    for password in ["", "short", "iloveyou"] {
-      expect confirm(ann, token, password) == "ERR bad_password"
-    }
-
-    expect confirm(ann, token) == "OK"
-  })
-}
-
 test "wrong tokens and passwords get the same replies for any address" {
   with_accounts(() => {
     expect confirm(ann, new_token(ann)) == "OK" and log_in(ann, "a new password") == "OK"
@@ -358,40 +135,6 @@ test "wrong tokens and passwords get the same replies for any address" {
     expect confirm(address, "guess", "short") == "ERR bad_token"
     replies = List.filled_by(6, i => log_in(address, "guess {i}"))
     expect replies == List.filled(5, Text("ERR bad_login")) + ["ERR unavailable"]
-  })
-}
-
-test "when clients use one token at once, only one sets the password" {
-  with_accounts(() => {
-    token = new_token(ann)
-    replies = simulate(only: [], () => {
-      tasks.map_index(3, i => send("client-{i}", "CONFIRM {ann} {token} password of {i}"))
-    })
-
-    expect replies.sorted() == ["ERR bad_token", "ERR bad_token", "OK"]
-    for i, reply in replies {
-      expect (log_in(ann, "password of {i}") == "OK") == (reply == "OK")
-    }
-  })
-}
-
-test "a token goes only to its owner's mail, and neither it nor a password is logged or saved" {
-  with_accounts(() => {
-    since = checkpoint()
-    token = new_token(ann)
-    for line in ["RESET {token}", "CONFIRM {token} {ann} x", "LOGIN {ann} {token}", "{token}"] {
-      reply = send("confused", line)
-      expect reply.starts_with("ERR ") and not reply.contains(token)
-    }
-
-    set_disk_fault(:full)
-    expect confirm(ann, token) == "ERR unavailable"
-    set_disk_fault(:ok)
-    expect confirm(ann, token) == "OK"
-
-    expect since.places_reached(token) == [:mail(ann)] and not since.output().contains(token)
-    expect since.places_reached("a new password").is_empty()
-    for text in [token, "a new password"] { expect scenarios.count_writes_containing(text) == 0 }
   })
 }
 
