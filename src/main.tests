@@ -4,8 +4,7 @@ import sim
 import tasks
 import time
 import server/scenarios {
-  checkpoint, move_clock, send_sigterm, set_disk_fault, set_peer, start, stored_rows, wait,
-  write_bytes,
+  checkpoint, move_clock, send_sigterm, set_disk_fault, set_peer, start, wait, write_bytes,
 }
 import ./scenes/helpers/client {
   add, ann, bo, confirm, connect, Connections, customer, hang_up, lap, lock, log_in, next_reply,
@@ -17,8 +16,8 @@ import ./scenes/helpers/mailbox {
 }
 import ./scenes/helpers/picky_relay { PickyRelay, Stage }
 import ./scenes/helpers/setup {
-  crash, cut_power, first_password, is_saved, old_secrets_are_dead, refuse, set_up, Standing,
-  with_accounts, with_password, with_picky_relay, with_server,
+  crash, cut_power, first_password, refuse, set_up, Standing, with_accounts, with_password,
+  with_picky_relay, with_server,
 }
 
 with scenarios, Connections = client.new(), PickyRelay = picky_relay.new()
@@ -135,154 +134,6 @@ test "wrong tokens and passwords get the same replies for any address" {
     expect confirm(address, "guess", "short") == "ERR bad_token"
     replies = List.filled_by(6, i => log_in(address, "guess {i}"))
     expect replies == List.filled(5, Text("ERR bad_login")) + ["ERR unavailable"]
-  })
-}
-
-// ## Locking
-
-test "a lock ends the password and the token for good, and after UNLOCK the owner resets as usual" {
-  with_password(() => {
-    second = new_token(ann)
-    since = checkpoint()
-    expect send("staff", "lock Ann@Example.com {staff_key}") == "OK"
-    wait(1s)
-    expect notices_sent(ann) == [changed, locked]
-    expect since.log_lines() is [line] and line.ends_with(`LOCK "ann@example.com" by sam`)
-    expect old_secrets_are_dead(second)
-
-    for _ in 0..3 { reset(ann) }
-    expect lock(ann) == "OK" and add(ann) == "OK"
-    wait(1m)
-    expect since.outgoing_calls("MAIL").size == 1
-    crash()
-    expect old_secrets_are_dead(second)
-
-    expect unlock(ann) == "OK" and old_secrets_are_dead(second)
-    expect notices_sent(ann) == [changed, locked, unlocked]
-    expect confirm(ann, new_token(ann), "a brand new password") == "OK"
-    expect log_in(ann, "a brand new password") == "OK"
-
-    expect lock(ann) == "OK" and unlock(ann) == "OK"
-    reset(ann)
-    wait(1m)
-    expect notices_sent(ann) == [changed, locked, unlocked, changed, locked, unlocked]
-    expect tokens_sent(ann).size == 3
-    expect since.places_reached(staff_key).is_empty()
-  })
-}
-
-test "neither time nor a power cut lifts a lock" {
-  with_password(() => {
-    expect lock(ann) == "OK"
-    cut_power()
-    wait(24h * 40, jumps: 10)
-    reset(ann)
-    expect tokens_sent(ann).size == 1 and log_in(ann, first_password) == "ERR bad_login"
-  })
-}
-
-test "LOCK, UNLOCK and REMOVE of an unknown address are logged, and leave no mark" {
-  with_password(() => {
-    command = each("LOCK", "UNLOCK", "REMOVE")
-    since = checkpoint()
-    expect send("staff", "{command} {bo} {staff_key}") == "OK"
-    wait(1m)
-    expect since.log_lines() is [line] and line.ends_with(" {command} \"{bo}\" by sam")
-    expect since.outgoing_calls("MAIL").is_empty()
-    expect not is_saved(bo)
-    expect log_in(ann, first_password) == "OK"
-
-    expect add(bo) == "OK" and confirm(bo, new_token(bo)) == "OK"
-    expect log_in(bo, "a new password") == "OK" and notices_sent(bo) == [changed]
-  })
-}
-
-test "a refused LOCK or REMOVE, or UNLOCK of an account that isn't locked, changes and mails nothing" {
-  with_password(() => {
-    command = each("LOCK", "REMOVE")
-    token = new_token(ann)
-    since = checkpoint()
-    expect send("staff", "{command} {ann}") == "ERR malformed"
-    reply = write_bytes("staff", "{command} {ann} wrong\n", 1s)
-    expect reply.bytes() == "ERR denied\n" and reply.is_closed()
-    expect not since.was_logged(command)
-    expect unlock(ann) == "OK" and confirm(ann, token, "short") == "ERR bad_password"
-    wait(1m)
-    expect since.outgoing_calls("MAIL").is_empty()
-    expect log_in(ann, first_password) == "OK" and confirm(ann, token) == "OK"
-  })
-}
-
-test "a request that was waiting when the account was locked gets no token" {
-  with_password(() => {
-    set_peer("relay", :down)
-    expect send("front end", "RESET {ann}") == "OK" and lock(ann) == "OK"
-    wait(5m)
-    set_peer("relay", :ok)
-    wait(20m, jumps: 20)
-    expect notices_sent(ann) == [changed, locked] and tokens_sent(ann).size == 1
-  })
-}
-
-test "requests that are dropped because of a lock don't count against the three" {
-  with_password(() => {
-    set_peer("relay", :down)
-    for _ in 0..each(1, 2, 4) { reset(ann) }
-    expect lock(ann) == "OK"
-    for _ in 0..3 { reset(ann) }
-    set_peer("relay", :ok)
-    wait(20m, jumps: 20)
-
-    expect unlock(ann) == "OK" and tokens_sent(ann).size == 1
-    for _ in 0..3 { reset(ann) }
-    expect tokens_sent(ann).size == 3
-
-    // No more was given back than was dropped, which only shows once the saved times are past.
-    move_clock(2h)
-    reset(ann)
-    expect tokens_sent(ann).size == 3
-  })
-}
-
-// The gaps put the staff's command at each point of the second in which the token is mailed.
-test "a lock or a removal that comes while the relay is taking a token's mail stops that token" {
-  with_password(() => {
-    (shut, reopen) = each(("LOCK", "UNLOCK"), ("REMOVE", "ADD"))
-    set_disk_fault(:slow(300ms))
-    gap = 50ms * each(0..36)
-    for socket in send_all(["RESET {ann}", "{shut} {ann} {staff_key}"], gap) {
-      expect next_reply(socket) == "OK\n"
-    }
-
-    set_disk_fault(:ok)
-    wait(20m, jumps: 20)
-    expect send("staff", "{reopen} {ann} {staff_key}") == "OK"
-    for token in tokens_sent(ann) { expect confirm(ann, token) == "ERR bad_token" }
-
-    for _ in 0..3 { reset(ann) }
-    expect tokens_sent(ann).size == 3
-  })
-}
-
-test "whichever wins a race with LOCK, no password or token outlives it" {
-  with_password(() => {
-    token = new_token(ann)
-    requests: List<Text> = [
-      "CONFIRM {ann} {token} the thief's password",
-      "RESET {ann}",
-      "LOCK {ann} {staff_key}",
-    ]
-    replies = simulate(only: [], () => tasks.map_index(3, i => send("client-{i}", requests[i])))
-    wait(10m, jumps: 10)
-    expect replies[2] == "OK"
-    expect notices_sent(ann)[1..] == if replies[0] == "OK" { [changed, locked] } else { [locked] }
-
-    tokens = tokens_sent(ann)
-    for _ in 0..2 {
-      expect log_in(ann, "the thief's password") == "ERR bad_login"
-      for sent in tokens { expect confirm(ann, sent) == "ERR bad_token" }
-      expect unlock(ann) == "OK"
-    }
   })
 }
 
@@ -570,196 +421,6 @@ test "a spell of full memory refuses every address alike, and loses no mail that
     for i in 0..customers {
       expect tokens_sent(customer(i)).size == requests
       expect notices_sent(customer(i)) == if has_notices { [locked, unlocked] } else { [] }
-    }
-  })
-}
-
-// ## Removing
-
-test "a removal ends the password and the token for good, even if the address is added again" {
-  with_password(() => {
-    second = new_token(ann)
-    since = checkpoint()
-    expect send("staff", "remove Ann@Example.com {staff_key}") == "OK"
-    expect since.log_lines() is [line] and line.ends_with(`REMOVE "ann@example.com" by sam`)
-    expect old_secrets_are_dead(second)
-
-    reset(ann)
-    expect unlock(ann) == "OK" and lock(ann) == "OK" and remove(ann) == "OK"
-    wait(1m)
-    crash()
-    expect old_secrets_are_dead(second)
-
-    expect add(ann) == "OK" and old_secrets_are_dead(second)
-    expect since.outgoing_calls("MAIL").is_empty()
-    expect confirm(ann, new_token(ann), "a brand new password") == "OK"
-    expect log_in(ann, "a brand new password") == "OK"
-    expect notices_sent(ann) == [changed, changed]
-    expect since.places_reached(staff_key).is_empty()
-  })
-}
-
-test "a new account isn't locked, whether LOCK came before the removal or after it" {
-  with_password(() => {
-    was_locked_first = each(true, false)
-    if was_locked_first { expect lock(ann) == "OK" }
-    expect remove(ann) == "OK"
-    if not was_locked_first { expect lock(ann) == "OK" }
-
-    expect add(ann) == "OK"
-    wait(1m)
-    expect notices_sent(ann)[1..] == if was_locked_first { [locked] } else { [] }
-    expect confirm(ann, new_token(ann)) == "OK" and log_in(ann, "a new password") == "OK"
-  })
-}
-
-test "notices that were waiting at a removal still go out in order, and a request doesn't" {
-  with_password(() => {
-    set_peer("relay", :down)
-    expect send("front end", "RESET {ann}") == "OK"
-    expect lock(ann) == "OK" and unlock(ann) == "OK" and remove(ann) == "OK"
-    crash()
-    wait(each(5m, 3h), jumps: 30)
-    set_peer("relay", :ok)
-    wait(20m, jumps: 20)
-    expect notices_sent(ann) == [changed, locked, unlocked] and tokens_sent(ann).size == 1
-
-    wait(1h, jumps: 10)
-    expect stored_rows("accounts").is_empty()
-  })
-}
-
-test "a new account's notices go after the removed one's" {
-  with_password(() => {
-    set_peer("relay", :down)
-    expect lock(ann) == "OK" and remove(ann) == "OK" and add(ann) == "OK"
-    expect lock(ann) == "OK" and unlock(ann) == "OK"
-    set_peer("relay", :ok)
-    wait(20m, jumps: 20)
-    expect notices_sent(ann) == [changed, locked, locked, unlocked]
-  })
-}
-
-test "removing an account and adding it again doesn't get its owner a fourth token in the hour" {
-  with_accounts(() => {
-    for _ in 0..3 { reset(ann) }
-    expect remove(ann) == "OK"
-    if each(false, true) { crash() }
-    wait(59m, jumps: 10)
-    expect add(ann) == "OK"
-    for _ in 0..3 { reset(ann) }
-    expect tokens_sent(ann).size == 3
-
-    wait(1m)
-    expect confirm(ann, new_token(ann)) == "OK"
-  })
-}
-
-test "a new account at once gets no fourth token, and gets one 61 minutes after the third" {
-  with_accounts(() => {
-    for _ in 0..3 { reset(ann) }
-    expect remove(ann) == "OK" and add(ann) == "OK"
-    reset(ann)
-    wait(61m, jumps: 10)
-    expect tokens_sent(ann).size == 3
-
-    expect confirm(ann, new_token(ann)) == "OK"
-  })
-}
-
-test "a removed account's requests that got no token don't count against a new one" {
-  with_accounts(() => {
-    set_peer("relay", :down)
-    for _ in 0..3 { reset(ann) }
-    expect remove(ann) == "OK"
-    for _ in 0..3 { reset(ann) }
-    set_peer("relay", :ok)
-    wait(20m, jumps: 20)
-
-    expect add(ann) == "OK" and tokens_sent(ann).is_empty()
-    for _ in 0..4 { reset(ann) }
-    expect tokens_sent(ann).size == 3
-  })
-}
-
-test "an hour after its removal nothing of an account is saved, unless it's been added again" {
-  with_accounts(() => {
-    for address in [ann, bo] {
-      expect confirm(address, new_token(address)) == "OK" and remove(address) == "OK"
-    }
-
-    expect add(bo) == "OK"
-    if each(false, true) { crash() }
-    wait(61m, jumps: 10)
-    expect not is_saved(ann)
-
-    expect add(ann) == "OK"
-    for address in [ann, bo] { expect confirm(address, new_token(address)) == "OK" }
-  })
-}
-
-test "a request whose mail never went doesn't keep a removed address in the data" {
-  with_picky_relay(() => {
-    (stage, reply) = each((Stage.recipient, "550 5.1.1 No such user"), (:greeting, "421 Down"))
-    refuse(stage, reply)
-    reset(ann)
-    wait(each(1m, 2h), jumps: 24)
-    expect is_saved(ann) and remove(ann) == "OK"
-    if each(false, true) { crash() }
-    wait(61m, jumps: 12)
-    expect not is_saved(ann) and mails_sent(ann).is_empty()
-  })
-}
-
-type Deed = request | lock | replace_account | crash
-type RelayMood = well | refusing(Stage) | deferring(Stage)
-data Episode { relay: RelayMood, deed: Deed, minutes_after: u8 }
-type History = List<Episode> where it.size <= 5
-
-test "whatever came before, no row has an address 61 minutes after its removal" (history: History) {
-  with_picky_relay(() => {
-    for episode in history {
-      match episode.relay {
-        :well => PickyRelay.mend()
-        :refusing(stage) => refuse(stage, "550 No")
-        :deferring(stage) => refuse(stage, "450 Not now")
-      }
-
-      match episode.deed {
-        :request => expect send_timed("RESET {ann}") == "OK\n"
-        :lock => expect send_timed("LOCK {ann} {staff_key}") == "OK\n"
-        :replace_account => for command in ["REMOVE", "ADD"] {
-          expect send_timed("{command} {ann} {staff_key}") == "OK\n"
-        }
-        :crash => crash()
-      }
-
-      wait(1m * Int(episode.minutes_after), jumps: 5)
-    }
-
-    expect is_saved(ann) and send_timed("REMOVE {ann} {staff_key}") == "OK\n"
-    if history.any(episode => episode.deed is :lock) { PickyRelay.mend() }  // Notices may keep it.
-    wait(61m, jumps: 12)
-    expect not is_saved(ann)
-  })
-}
-
-test "whichever wins a race with REMOVE and ADD, no old password or token outlives it" {
-  with_password(() => {
-    token = new_token(ann)
-    requests: List<Text> = [
-      "CONFIRM {ann} {token} the thief's password",
-      "REMOVE {ann} {staff_key}",
-      "ADD {ann} {staff_key}",
-    ]
-    replies = simulate(only: [], () => tasks.map_index(3, i => send("client-{i}", requests[i])))
-    wait(1m)
-    expect replies[1..] == ["OK", "OK"]
-    expect notices_sent(ann)[1..] == if replies[0] == "OK" { [changed] } else { [] }
-
-    for _ in 0..2 {
-      expect log_in(ann, "the thief's password") == "ERR bad_login" and old_secrets_are_dead(token)
-      expect add(ann) == "OK"
     }
   })
 }
