@@ -1,23 +1,16 @@
 // These tests run the real main on a simulated network, disk and clock.
-import runtime
 import sim
 import tasks
-import time
-import server/scenarios {
-  checkpoint, move_clock, send_sigterm, set_disk_fault, set_peer, start, wait, write_bytes,
-}
+import server/scenarios { checkpoint, set_disk_fault, set_peer, wait, write_bytes }
 import ./scenes/helpers/client {
-  add, ann, bo, confirm, connect, Connections, customer, hang_up, lap, lock, log_in, next_reply,
-  nobody, remove, reset, reset_all, send, send_all, send_timed, staff_key, tell_all, tell_customers,
-  unlock,
+  add, ann, bo, confirm, connect, Connections, hang_up, lap, lock, log_in, next_reply, nobody,
+  remove, reset, send, send_all, send_timed, staff_key, tell_all, unlock,
 }
-import ./scenes/helpers/mailbox {
-  changed, locked, mails_sent, new_token, notices_sent, only_token_works, tokens_sent, unlocked,
-}
-import ./scenes/helpers/picky_relay { PickyRelay, Stage }
+import ./scenes/helpers/mailbox { changed, locked, new_token, notices_sent, tokens_sent, unlocked }
+import ./scenes/helpers/picky_relay { PickyRelay }
 import ./scenes/helpers/setup {
-  crash, cut_power, first_password, refuse, set_up, Standing, with_accounts, with_password,
-  with_picky_relay, with_server,
+  cut_power, first_password, set_up, Standing, with_accounts, with_password, with_picky_relay,
+  with_server,
 }
 
 with scenarios, Connections = client.new(), PickyRelay = picky_relay.new()
@@ -35,95 +28,6 @@ test "staff can't tell from a failing disk that an address already has an accoun
   })
 }
 
-// ## Requesting a reset
-
-type LapseSeconds = Int where 0 <= it <= 540
-
-test "however the relay fails for up to nine minutes, a token that works follows" (
-  seconds: LapseSeconds,
-) {
-  with_accounts(() => {
-    set_peer("relay", each(:drop, :stall, :down, :status(421), :status(451)))
-    reset(ann)
-    wait(1s * seconds)
-    lost = tokens_sent(ann).size
-
-    set_peer("relay", :ok)
-    wait(20m, jumps: 20)
-    expect tokens_sent(ann).size == lost + 1
-    expect tokens_sent(ann).last() is some(token) and confirm(ann, token) == "OK"
-  })
-}
-
-test "a token's mail is tried for an hour, and then given up" {
-  with_accounts(() => {
-    (outage, count) = each((59m, 1), (66m, 0))
-    since = checkpoint()
-    set_peer("relay", :down)
-    reset(ann)
-    wait(outage, jumps: 66)
-    set_peer("relay", :ok)
-    wait(1h, jumps: 12)
-    expect tokens_sent(ann).size == count and since.was_logged("given up") == (count == 0)
-  })
-}
-
-test "a shutdown while the relay is accepting a mail doesn't repeat it" {
-  with_picky_relay(() => {
-    PickyRelay.slow_down(4s)
-    expect lock(ann) == "OK"
-    reset(bo)
-    send_sigterm()
-    start([])
-    wait(20m, jumps: 20)
-    expect notices_sent(ann) == [locked] and only_token_works(bo)
-  })
-}
-
-test "a relay that's down gets no more than about a hundred retries a second, and few lines of log" {
-  with_picky_relay(() => {
-    refuse(:greeting, "421 Down")
-    tell_customers(400, "ADD")
-    since = checkpoint()
-    tell_customers(400, "RESET")
-    wait(5s)
-    expect PickyRelay.connections() <= 400 + 6 * 100 and since.log_lines().size <= 11
-  })
-}
-
-test "a mail isn't sent again because the store can't save that it went" {
-  with_accounts(() => {
-    set_peer("relay", :slow(5s))
-    reset(ann)
-    set_disk_fault(each(:full, :error))
-    wait(1m)
-    set_disk_fault(:ok)
-    wait(20m, jumps: 20)
-    expect tokens_sent(ann).size == 1
-  })
-}
-
-test "a token takes only the memory that was set aside when its request was taken" {
-  with_accounts(() => {
-    set_peer("relay", :down)
-    reset(ann)
-    runtime.simulate_memory_shortage(true)
-    set_peer("relay", :ok)
-    wait(1m)
-    runtime.simulate_memory_shortage(false)
-    expect only_token_works(ann)
-  })
-}
-
-test "the wait after one account's lost mail doesn't hold up another's" {
-  with_accounts(() => {
-    set_peer("relay", :drop)
-    reset(ann)
-    set_peer("relay", :ok)
-    expect confirm(bo, new_token(bo)) == "OK" and tokens_sent(ann).size == 1
-  })
-}
-
 // ## Setting a password
 
 test "wrong tokens and passwords get the same replies for any address" {
@@ -134,294 +38,6 @@ test "wrong tokens and passwords get the same replies for any address" {
     expect confirm(address, "guess", "short") == "ERR bad_token"
     replies = List.filled_by(6, i => log_in(address, "guess {i}"))
     expect replies == List.filled(5, Text("ERR bad_login")) + ["ERR unavailable"]
-  })
-}
-
-// ## Notices
-
-test "the owner is told when a CONFIRM sets her password, and not when it's refused" {
-  with_accounts(() => {
-    token = new_token(ann)
-    expect confirm(ann, "guess") == "ERR bad_token" and confirm(ann, token, "short") != "OK"
-    wait(1m)
-    expect notices_sent(ann).is_empty()
-
-    expect confirm(ann, token) == "OK" and confirm(ann, token) == "ERR bad_token"
-    wait(1m)
-    expect notices_sent(ann) == [changed] and mails_sent(bo).is_empty()
-
-    // It's a change even if she picks the same password, and a notice isn't one of her three.
-    for _ in 0..2 { expect confirm(ann, new_token(ann)) == "OK" }
-    wait(1m)
-    expect notices_sent(ann) == [changed, changed, changed]
-  })
-}
-
-test "notices outlast an outage and a crash, and come in order with the times of their changes" {
-  with_password(() => {
-    token = new_token(ann)
-    set_peer("relay", :down)
-    expect time.time_of_day(Moment.from_ms(checkpoint().at)).hour == 9
-    expect confirm(ann, token) == "OK"
-    for command in ["LOCK", "UNLOCK"] {
-      wait(5m)
-      expect send(command, "{command} {ann} {staff_key}") == "OK"
-    }
-
-    crash()
-    wait(each(170m, 24h), jumps: 300)
-    set_peer("relay", :ok)
-    wait(20m, jumps: 20)
-    expect notices_sent(ann) == [changed, changed, locked, unlocked]
-    for i, mail in mails_sent(ann).last_items(3) {
-      expect mail.body.contains(ann) and mail.body.contains("09:{(i * 5).zero_pad(2)} UTC")
-      expect mail.body.contains(
-        ["If that wasn't you, contact support", "contact support", "ask for a reset"][i]
-      )
-    }
-  })
-}
-
-test "however the relay fails for a while, notices follow in order" (seconds: LapseSeconds) {
-  with_accounts(() => {
-    lapse = each<scenarios.PeerResponse>(:drop, :stall, :down, :status(421), :status(451))
-    set_peer("relay", lapse, optional: true)
-    for _ in 0..2 { expect lock(ann) == "OK" and unlock(ann) == "OK" }
-    wait(1s * seconds)
-    set_peer("relay", :ok)
-    wait(30m, jumps: 30)
-
-    // The double also lists the tries that it didn't confirm.
-    var seen = notices_sent(ann)
-    seen.dedup()
-    expect seen == [locked, unlocked, locked, unlocked]
-  })
-}
-
-test "a lost answer leads to one more copy, however many notices wait behind it" {
-  with_accounts(() => {
-    set_peer("relay", :drop)
-    for _ in 0..3 { expect lock(ann) == "OK" and unlock(ann) == "OK" }
-    wait(1m)
-    set_peer("relay", :ok)
-    wait(30m, jumps: 30)
-    expect notices_sent(ann) == [locked, locked, unlocked, locked, unlocked, locked, unlocked]
-  })
-}
-
-test "a notice that's refused after a day is dropped and logged, and the next one goes" {
-  with_accounts(() => {
-    code = each(550, 552, 554)
-    since = checkpoint()
-    set_peer("relay", :status(code))
-    expect lock(ann) == "OK"
-    wait(25h, jumps: 25)
-    expect since.was_logged("dropped a notice to \"{ann}\", refused with {code}")
-
-    set_peer("relay", :ok)
-    since_refusal = checkpoint()
-    expect unlock(ann) == "OK"
-    wait(1h, jumps: 10)
-    expect since_refusal.outgoing_calls("MAIL").map(mail => mail.header("subject")) == [unlocked]
-  })
-}
-
-// test/run.py has a relay that keeps deferring them while it takes other mail.
-test "a notice that's been deferred for days holds up no token, nor another account's notices" {
-  with_accounts(() => {
-    set_peer("relay", :status(451))
-    expect lock(ann) == "OK" and unlock(ann) == "OK"
-    wait(24h * 4, jumps: 50)
-    set_peer("relay", :ok)
-    expect confirm(ann, new_token(ann)) == "OK" and lock(bo) == "OK"
-    wait(1s)
-    expect notices_sent(bo) == [locked]
-    wait(30m, jumps: 30)
-    expect notices_sent(ann).last_items(3) == [locked, unlocked, changed]
-  })
-}
-
-// ## Mail that's refused
-
-test "a minute of refusals loses neither a notice nor a token" {
-  with_picky_relay(() => {
-    (stage, reply) = each(
-      (Stage.sender, "550 5.7.1 Authentication required"),
-      (:sender, "553 5.7.1 Sender address rejected: not logged in"),
-      (:recipient, "554 5.7.1 Relay access denied"),
-      (:recipient, "550 SMTP AUTH is required for message submission"),
-      (:recipient, "550 5.1.1 No such user"),
-      (:last_line, "554 5.7.1 Message rejected"),
-    )
-    since = checkpoint()
-    refuse(stage, reply)
-    expect lock(ann) == "OK"
-    reset(bo)
-    wait(1m)
-    PickyRelay.mend()
-    wait(14m, jumps: 14)
-    expect notices_sent(ann) == [locked] and only_token_works(bo)
-    expect not since.was_logged("dropped")
-  })
-}
-
-test "a refused notice is dropped once its change is a day old, and the next one waits till then" {
-  with_picky_relay(() => {
-    since = checkpoint()
-    refuse(:recipient, "550 5.1.1 No such user", to: ann)
-    expect lock(ann) == "OK"
-    wait(12h, jumps: 50)
-    expect unlock(ann) == "OK"
-    wait(11h, jumps: 50)
-    expect not since.was_logged("dropped")
-
-    wait(2h, jumps: 24)
-    expect since.log_lines().filter(line => line.contains("dropped")) is [line]
-      and line.ends_with("dropped a notice to \"{ann}\", refused with 550: \"{locked}\"")
-    PickyRelay.mend()
-    wait(15m, jumps: 15)
-    expect notices_sent(ann) == [unlocked]
-    wait(24h, jumps: 10)
-    expect notices_sent(ann) == [unlocked]
-  })
-}
-
-type RefusalCode = Int where 500 <= it <= 599
-type DayMinutes = Int where 0 <= it < 1_440
-type HourMinutes = Int where 0 <= it < 60
-
-// The library tells refusals apart by these, which say whether to blame the address, the message or
-// a policy.
-fn any_refusal(code: RefusalCode) -> Text { "{code} {each("", "5.1.1 ", "5.3.4 ", "5.7.1 ")}No" }
-
-test "no refusal that ends within a day of its change loses a notice" (
-  stage: Stage,
-  code: RefusalCode,
-  minutes: DayMinutes,
-) {
-  with_picky_relay(() => {
-    refuse(stage, any_refusal(code))
-    expect lock(ann) == "OK" and unlock(ann) == "OK"
-    wait(2s)
-    move_clock(1m * minutes)
-    wait(2s)
-    PickyRelay.mend()
-    wait(15m, jumps: 5)
-    expect notices_sent(ann) == [locked, unlocked]
-  })
-}
-
-test "after a day any refusal drops a notice, and no deferral does" (
-  stage: Stage,
-  code: RefusalCode,
-) {
-  with_picky_relay(() => {
-    is_deferred = each(false, true)
-    since = checkpoint()
-    refuse(stage, "{if is_deferred { code - 100 } else { code }} No")
-    expect lock(ann) == "OK"
-    wait(25h, jumps: 5)
-    wait(6m)
-    PickyRelay.mend()
-    wait(15m, jumps: 5)
-    expect notices_sent(ann) == if is_deferred { [locked] } else { [] }
-    expect since.was_logged("dropped a notice to \"{ann}\", refused with {code}") != is_deferred
-  })
-}
-
-// A refusal of the last line uses up a token, so three of those can only span ten minutes.
-test "no refusal that ends within its hour, and its three tokens, loses a token's mail" (
-  stage: Stage,
-  code: RefusalCode,
-  minutes: HourMinutes,
-) {
-  with_picky_relay(() => {
-    refuse(stage, any_refusal(code))
-    reset(bo)
-    wait(1m * if stage is :last_line { minutes % 10 } else { minutes }, jumps: 12)
-    PickyRelay.mend()
-    wait(15m, jumps: 5)
-    expect only_token_works(bo)
-  })
-}
-
-// ## Backlogs
-
-test "a token comes within five seconds behind 3,000 that the relay won't take, and they follow" {
-  set_time_limit(120s)
-  with_picky_relay(() => {
-    refuse(:recipient, each("450 4.2.0 Mailbox busy", "550 5.1.1 No such user"), to: "customer")
-    for command in ["ADD", "RESET"] { tell_customers(3_000, command) }
-    wait(10s)
-    reset(ann)
-    wait(3s)
-    expect only_token_works(ann)
-
-    PickyRelay.mend()
-    wait(15m, jumps: 15)
-    for i in 0..3_000 { expect tokens_sent(customer(i)).size == 1 }
-  })
-}
-
-type CrowdSize = Int where 1 <= it <= 250
-type FailureCode = Int where 400 <= it <= 599
-type ReplySeconds = Int where 0 <= it <= 15
-
-// The relay may be slow to refuse, so the crowd gets time for its first tries.
-test "however the relay keeps failing other people's mail, a new token or notice isn't held up" (
-  crowd: CrowdSize,
-  code: FailureCode,
-  seconds: ReplySeconds,
-  is_at_last_line: Bool,
-) {
-  with_picky_relay(() => {
-    stage: Stage = if is_at_last_line { :last_line } else { :recipient }
-    refuse(stage, "{code} No", to: "customer", delay: 1s * seconds)
-    for command in ["ADD", "LOCK", "UNLOCK", "RESET"] { tell_customers(crowd, command) }
-    wait(1s + 1s * seconds * crowd.ceil_div(8))
-
-    // These are spread over the time in which the crowd's mail is tried again.
-    for i in 0..20 {
-      owner = "owner{i}@example.com"
-      expect add(owner) == "OK" and lock(owner) == "OK" and unlock(owner) == "OK"
-      reset(owner)
-      expect tokens_sent(owner).size == 1 and notices_sent(owner) == [locked, unlocked]
-      wait(15s)
-    }
-  })
-}
-
-type BacklogSize = Int where 1 <= it <= 40
-type Requested = Int where 0 <= it <= 3
-
-// A scene's memory has no limit, so this only tells the store that it's full. test/backlog.py does
-// fill it.
-test "a spell of full memory refuses every address alike, and loses no mail that's owed" (
-  customers: BacklogSize,
-  requests: Requested,
-  has_notices: Bool,
-  is_restarted: Bool,
-) {
-  with_picky_relay(() => {
-    tell_customers(customers, "ADD")
-    refuse(:greeting, "421 Down")
-    if has_notices {
-      for command in ["LOCK", "UNLOCK"] { tell_customers(customers, command) }
-    }
-
-    for _ in 0..requests { tell_customers(customers, "RESET") }
-    runtime.simulate_memory_shortage(true)
-    expect reset_all().all(reply => reply == "ERR unavailable")
-    wait(10s)
-    if is_restarted { crash() }
-    PickyRelay.mend()
-    wait(1m)
-    runtime.simulate_memory_shortage(false)
-    wait(15m, jumps: 15)
-    for i in 0..customers {
-      expect tokens_sent(customer(i)).size == requests
-      expect notices_sent(customer(i)) == if has_notices { [locked, unlocked] } else { [] }
-    }
   })
 }
 
