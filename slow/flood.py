@@ -3,7 +3,7 @@
 addresses are refused alike, that no accepted request is lost, and that the server recovers.
 
 The flood has to outrun the server, which takes from half a minute to far longer, depending on the
-machine and its disk. So the gate has a scene with a full queue instead, in src/main.tests.
+machine and its disk. So the gate has a scene instead, in src/scenes/requests.tests.
 """
 import asyncio
 import random
