@@ -83,6 +83,14 @@ test "a weak password is refused, and the token can be tried again" {
   })
 }
 
+test "a password's length is counted in characters, and not in bytes" {
+  with_accounts(() => {
+    token = new_token(ann)
+    expect confirm(ann, token, "größe 7") == "ERR bad_password"
+    expect confirm(ann, token, "größe 78") == "OK" and log_in(ann, "größe 78") == "OK"
+  })
+}
+
 test "when clients use one token at once, only one sets the password" {
   with_accounts(() => {
     token = new_token(ann)

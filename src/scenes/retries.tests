@@ -3,7 +3,9 @@ import server/scenarios {
   checkpoint, move_clock, send_sigterm, set_disk_fault, set_peer, start, wait,
 }
 import ./helpers/client { ann, bo, confirm, Connections, lock, reset, unlock }
-import ./helpers/mailbox { locked, notices_sent, only_token_works, tokens_sent, unlocked }
+import ./helpers/mailbox {
+  locked, mails_sent, new_token, notices_sent, only_token_works, tokens_sent, unlocked,
+}
 import ./helpers/picky_relay { PickyRelay, Stage }
 import ./helpers/setup { refuse, with_accounts, with_picky_relay }
 
@@ -62,6 +64,44 @@ test "no refusal that ends within its hour, and its three tokens, loses a token'
     PickyRelay.mend()
     wait(15m, jumps: 5)
     expect only_token_works(bo)
+  })
+}
+
+test "refused requests count as the hour's three, and are all mailed five minutes later" {
+  with_picky_relay(() => {
+    refuse(:recipient, "550 5.1.1 No such user")
+    for _ in 0..3 { reset(ann) }
+    wait(10s)
+    PickyRelay.mend()
+    reset(ann)
+    wait(4m)
+    expect mails_sent(ann).is_empty()
+
+    wait(2m)
+    replies = tokens_sent(ann).map(token => confirm(ann, token))
+    expect replies == ["ERR bad_token", "ERR bad_token", "OK"]
+  })
+}
+
+test "each refusal of a mail's last line uses up a token, and voids the old one" {
+  with_picky_relay(() => {
+    token = new_token(ann)
+    refuse(:last_line, "554 5.7.1 Message rejected")
+    reset(ann)
+    wait(10s)
+    expect confirm(ann, token) == "ERR bad_token"
+
+    // The relay has had one connection for her first token, and then one for each try.
+    wait(280s)
+    expect PickyRelay.connections() == 2
+    wait(20s)
+    expect PickyRelay.connections() == 3
+
+    wait(50s)
+    PickyRelay.mend()
+    reset(ann)
+    wait(5m)
+    expect PickyRelay.connections() == 3 and tokens_sent(ann) == [token]
   })
 }
 

@@ -26,6 +26,19 @@ test "the server won't start with its mail going to the log" {
   })
 }
 
+test "the server won't start unless MAIL_FROM is an address" {
+  others = settings().filter(setting => not setting.starts_with("MAIL_FROM="))
+  scenarios.run(
+    main.main,
+    autostart: false,
+    settings: others + each<List<Text>>([], ["MAIL_FROM=accounts"]),
+    () => {
+      result = scenarios.run_command("--listen 127.0.0.1:8090")
+      expect result.exit_code == 2 and result.stdout == "" and result.stderr.contains("MAIL_FROM")
+    },
+  )
+}
+
 // ## An earlier build's data
 
 // These stand for the queues in which earlier builds kept their mail.
