@@ -1,8 +1,8 @@
 // The log has each staff command that it should, and no flood can fill it.
-import server/scenarios { checkpoint, kill, set_disk_fault, wait }
-import ./helpers/client { add, ann, Connections, next_reply, send_all, staff_key }
+import server/scenarios { checkpoint, kill, move_clock, set_disk_fault, wait }
+import ./helpers/client { add, ann, Connections, next_reply, send_all, staff_key, tell_customers }
 import ./helpers/picky_relay { PickyRelay }
-import ./helpers/setup { with_accounts, with_server }
+import ./helpers/setup { refuse, with_accounts, with_picky_relay, with_server }
 
 with scenarios, Connections = client.new(), PickyRelay = picky_relay.new()
 
@@ -55,5 +55,26 @@ test "a flood of any request adds only a few lines to the log, whoever writes th
 
     // That's ten for the requests, and the store's few reports of its disk.
     expect since.log_lines().size <= 20
+  })
+}
+
+test "a flood of one kind of line leaves each other kind its ten a minute" {
+  with_picky_relay(() => {
+    tell_customers(15, "ADD")
+    since = checkpoint()
+    refuse(:greeting, "421 Down")
+    tell_customers(15, "RESET")
+    wait(2s)
+    move_clock(2h)  // The next try of each is its last.
+    wait(5s)
+
+    guesses = send_all(List.filled_by(300, i => "LOGIN user{i}@example.com guess"))
+    for socket in guesses { expect next_reply(socket).starts_with("ERR ") }
+    set_disk_fault(:full)
+    for _ in 0..15 { expect add(ann) == "ERR unavailable" }
+
+    for words in ["will be tried again", "was given up", "being queued", "can't carry out"] {
+      expect since.log_lines().count(line => line.contains(words)) == 10
+    }
   })
 }
