@@ -1,17 +1,16 @@
 // Carries out each request. A change gets OK only once it's on disk.
 import error
 import net
-import system
 import server/account
 import server/auth_throttle
 import server/config
 import server/credentials
-import server/rate
 import server/rules
 import server/saved_state
 import ./address { Address }
 import ./outbox
 import ./protocol { Action, Reply, Request }
+import ./rationed_log { RationedLog }
 import ./resets
 import ./state { database, State }
 import ./tokens { Digest }
@@ -262,7 +261,9 @@ fn log_in(address: Address, password: Str, client: net.Conn) -> Reply {
 
   // The library limits guesses differently while it remembers a right password, which would show
   // that the account exists. So each login has an empty cache of its own.
-  outcome = with account.LoginCache = account.MemoryLoginCache.new(), Log = RationedLog {} {
+  cache = account.MemoryLoginCache.new()
+  log = RationedLog { topic: :login }  // The library logs each login that has to queue.
+  outcome = with account.LoginCache = take cache, Log = log {
     account.authenticate_conn(client, offered, _ => {
       // The library is given this address's own hash, and a missing account isn't a failure.
       claim succeeds
@@ -280,22 +281,5 @@ fn log_in(address: Address, password: Str, client: net.Conn) -> Reply {
     :unknown | :bad | :expired | :bad_with_reason(_) => :bad_login
     :down => :unavailable
     :failed(e) => fail e
-  }
-}
-
-// The password library logs each login that has to queue, so a flood of them would fill the log.
-type RationedLog {}
-
-const login_logs = rate.Rate { name: "login logs", n: 10, per: 1m }
-
-RationedLog is Log {
-  forward is_enabled
-
-  fn line(self, line: LogLine) {
-    if rate.spend(login_logs, "all", 1) { Log.line(line) }
-  }
-
-  fn record(self, record: system.LogRecord) {
-    if rate.spend(login_logs, "all", 1) { Log.record(record) }
   }
 }

@@ -1,11 +1,11 @@
 // Tries each mail in the backlog as it falls due, and saves how that went.
 import error
 import tasks
-import server/rate
 import server/rules
 import server/saved_state
 import ./address { Address }
 import ./backlog { Kind, Lane, Mail }
+import ./rationed_log
 import ./state { database, State }
 
 // A mail that has to wait for a place shows how many are ahead of it, and so who has an account.
@@ -17,9 +17,6 @@ const rest_after_failure = 1s
 
 // Nothing says when the machine's clock has been set, so a wait for a mail's time is no longer.
 const clock_check_period = 1s
-
-// An outage mustn't fill the log.
-const failure_logs = rate.Rate { name: "mail failure logs", n: 10, per: 1m }
 
 // ## Taking turns
 
@@ -135,8 +132,11 @@ fn put_off(kind: Kind, take turn: Turn, began: Moment, failure: error.Error) {
   retry = mail.after_failure(kind, began, Clock.now(), failure.wait())
   save((state, _) => { _ = state.backlog.settle(kind, to, mail, retry) })
   _ = take turn
-  outcome: Literal = if retry is none { "was given up" } else { "will be tried again" }
-  if rate.spend(failure_logs, outcome, 1) { Log.line("a {kind}'s mail {outcome}: {failure}") }
+  if retry is none {
+    rationed_log.write(:given_up_mail, "a {kind}'s mail was given up: {failure}")
+  } else {
+    rationed_log.write(:retried_mail, "a {kind}'s mail will be tried again: {failure}")
+  }
 
   // A mail that the relay has deferred or refused asks for the longest wait.
   if mail.is_retry() and failure.wait() < backlog.longest_wait {

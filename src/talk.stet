@@ -6,11 +6,11 @@ import server/account
 import server/auth_throttle
 import server/config
 import server/listener
-import server/rate
 import server/saved_state
 import ./commands
 import ./order { Order }
 import ./protocol { Reply }
+import ./rationed_log
 import ./throttle { Throttle }
 
 // Mailing a token writes to the disk, which can slow the next request a little. Every reply is held
@@ -20,9 +20,6 @@ const min_reply_time = 100ms
 // All later replies wait for a slow request, so it may queue for only this long, as for a password
 // hash. A write to the disk that has begun isn't cut short.
 const max_wait = 2s
-
-// A flood of requests that fail mustn't fill the log.
-const failure_logs = rate.Rate { name: "failure logs", n: 10, per: 1m }
 
 pub const options: listener.Options = listener.Options {
   idle_timeout: 5m,
@@ -148,7 +145,7 @@ fn respond(line: [u8], client: net.Conn, staff_keys: config.Tokens) -> Reply {
 }
 
 fn log_failure(failure: error.Error) {
-  if rate.spend(failure_logs, "all", 1) { Log.line("can't carry out a request: {failure}") }
+  rationed_log.write(:failed_request, "can't carry out a request: {failure}")
 }
 
 // The protocol has no message for the end of a connection.
