@@ -1,54 +1,10 @@
-// The mail that's waiting to be sent, and when each is next tried. courier.stet sends it.
+// The mail that's waiting to be sent, in the order that it falls due. courier.stet sends it.
 //
 // A queue of server/jobs won't do. Its jobs are several times the size and grow as they fail, and
 // once they've filled memory it has no room to work through them.
 import server/store
 import ./address { Address }
-
-// A mail's first try is put off by a random time of up to `max_delay`, which hides the little that
-// other mail slows it. `tried_for` is how long it may keep failing before it's dropped.
-pub table Kind | max_delay: Duration | tried_for: Duration? {
-  token        | 1s                  | 1h
-  notice       | 100ms               | none
-}
-
-pub fn Kind.random_delay(self) -> Duration { 1ms * Random.below(@max_delay.ms()) }
-
-// The waits between a mail's tries double from the first of these to the second.
-const shortest_wait = 1s
-pub const longest_wait = 5m
-
-// No mail is put off for this long, so one that's due later was queued by a clock that was fast.
-const horizon = longest_wait * 2
-
-// What a mail says is only worked out as it's tried.
-pub data Mail { due: Moment, failing_since: Moment? = none }
-
-pub fn Mail.is_retry(self) -> Bool { @failing_since is not none }
-
-// How long until it should be tried, which is zero or less once it's due.
-pub fn Mail.wait(self, now: Moment) -> Duration {
-  if @due >= now + horizon { 0s } else { @due - now }
-}
-
-// Returns the mail as it should wait for its next try, or none if this one was its last.
-pub fn Mail.after_failure(
-  self,
-  kind: Kind,
-  began: Moment,
-  ended: Moment,
-  least_wait: Duration,
-) -> Mail? {
-  // Only a token's mail is dropped, and only by a try that began an hour after its first failure.
-  claim if result is none {
-    kind is :token and began - min(@failing_since else ended, ended) >= 1h
-  }
-
-  since = min(@failing_since else ended, ended)
-  if kind.tried_for is some(limit) and began - since >= limit { return none }
-  wait = min(max(max(ended - since, least_wait), shortest_wait), longest_wait)
-  Mail { due: ended + wait, failing_since: since }
-}
+import ./retries { Kind, Mail }
 
 // One address's mail of one kind, whose row has the kind's name and the address as its key. `room`
 // only holds the memory that the address's token will need, so that sending a backlog never takes
@@ -128,7 +84,7 @@ pub fn Backlog.next(
   now: Moment,
   is_free: fn(Address) -> Bool,
 ) -> (Address, Mail)? {
-  for start in [now + horizon, Moment.epoch()] {
+  for start in [now + retries.horizon, Moment.epoch()] {
     for row in @mails.all_by(it => it.due).under(lane.key()).from((lane.key(), start)) {
       (_, to) = row.key()
       if is_free(to) {

@@ -4,8 +4,9 @@ import tasks
 import server/rules
 import server/saved_state
 import ./address { Address }
-import ./backlog { Kind, Lane, Mail }
+import ./backlog { Lane }
 import ./rationed_log
+import ./retries { Kind, Mail }
 import ./state { database, State }
 
 // A mail that has to wait for a place shows how many are ahead of it, and so who has an account.
@@ -13,7 +14,7 @@ import ./state { database, State }
 const max_tries_per_lane = 100
 
 // A retry that finds the relay itself in trouble keeps its place for this long, to go easy on it.
-const rest_after_failure = 1s
+const rest_in_outage = 1s
 
 // Nothing says when the machine's clock has been set, so a wait for a mail's time is no longer.
 const clock_check_period = 1s
@@ -123,7 +124,7 @@ fn wait_for_new_mail(lane: Lane, timeout: Duration) {
 // A try that panics or runs out of memory may have used up a token, so it isn't repeated soon.
 fn try_isolated(attempt: concurrent fn() fails error.Error) {
   tasks.isolated(attempt) catch tasks.StopReport(report) {
-    fail error.with_retry_after(error.other("the try was stopped: {report}"), backlog.longest_wait)
+    fail retries.with_longest_wait(error.other("the try was stopped: {report}"))
   }
 }
 
@@ -138,10 +139,7 @@ fn put_off(kind: Kind, take turn: Turn, began: Moment, failure: error.Error) {
     rationed_log.write(:retried_mail, "a {kind}'s mail will be tried again: {failure}")
   }
 
-  // A mail that the relay has deferred or refused asks for the longest wait.
-  if mail.is_retry() and failure.wait() < backlog.longest_wait {
-    _ = tasks.sleep(rest_after_failure)
-  }
+  if mail.is_retry() and retries.is_outage(failure) { _ = tasks.sleep(rest_in_outage) }
 }
 
 // Keeps on until the change is saved or the server stops, so that a bad disk or a lack of memory

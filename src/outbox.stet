@@ -5,8 +5,8 @@ import tasks
 import server/jobs
 import server/saved_state
 import ./address { Address }
-import ./backlog { Kind }
 import ./courier
+import ./retries { Kind }
 import ./state { database, State }
 import ./tokens { Mailer }
 

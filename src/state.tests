@@ -1,4 +1,5 @@
 // These tests break each rule in `State.rules` on purpose, which the commands never do.
+import ./retries { Mail }
 
 const noon = Moment.from_seconds(1_800_000_000)
 const ann = Address("ann@example.com")
@@ -73,9 +74,7 @@ test "a removed account is only deleted once its tokens are an hour old and its 
 test "deleting an account deletes any token's mail that's still waiting for it" {
   var state = State {}, tx = saved_state.fake_tx("", noon)
   state.add_account(ann)
-  for address in [ann, bo] {
-    state.backlog.add(:token, address, backlog.Mail { due: noon })
-  }
+  for address in [ann, bo] { state.backlog.add(:token, address, Mail { due: noon }) }
 
   state.remove_account(ann, noon - 1h)
   delete_account(edit state, edit tx, ann)

@@ -1,24 +1,16 @@
 // Reset tokens. Only this module can see a token's text, and the rest of the program has its
 // digest.
 import codec
-import error
 import settings
 import sha256
 import smtp
 import server/mail
 import ./address { Address }
 import ./notices { Notice }
+import ./retries
 import ./state
 
 const random_bytes = 16
-
-// A mail that's refused or lost at its very end has used up a token, so quick tries would soon use
-// up all three, or send many copies of a notice. The library waits this long after a deferral too.
-const long_wait = 5m
-
-// A reply can't show whether the address or the relay's settings are at fault. So a refusal only
-// drops a notice whose change is at least this old.
-const min_age_to_drop_notice = 24h
 
 // It has no `to` list, so it can't be passed to any port, and it can't be printed or saved.
 pub sealed Sealed
@@ -84,7 +76,7 @@ pub fn Mailer.send_new_token(self, to: Address) {
     was_issued
   })
 
-  if verdict is not :done(_) { fail reason_to_retry(verdict, was_issued) }
+  if verdict is not :done(_) { fail retries.reason_to_retry(verdict, was_issued) }
 }
 
 // Makes one try at mailing a notice. It returns once there's no need for another, because the relay
@@ -111,25 +103,14 @@ pub fn Mailer.send_notice(self, to: Address, notice: Notice) {
     text: notice.text(to),
   }
 
-  // A try that begins within the day isn't the last, however late its refusal comes.
-  is_old = Clock.now() - notice.at >= min_age_to_drop_notice
+  began = Clock.now()
   match mail.send(@relay, message, mail.Options { command_timeout: 20s }) {
     :accepted(_) => {}
-    :rejected(receipt) | :retry(receipt) if is_old and receipt.code >= 500 => {
+    :rejected(receipt) | :retry(receipt)
+        if retries.drops_notice(notice.at, began, receipt.code) => {
       Log.line("dropped a notice to {to}, refused with {receipt.code}: {notice.event.subject}")
     }
-    unsent => fail reason_to_retry(mail.verdict(unsent), used_token: false)
-  }
-}
-
-// Returns a failure whose `wait` is the least time until the next try. No verdict is final, not
-// even `:give_up`.
-fn reason_to_retry(take verdict: error.Verdict<Text>, used_token: Bool) -> error.Error {
-  match verdict {
-    :done(_) => panic("a mail that was sent isn't tried again")
-    :retry(e) | :busy(e) if not used_token => e
-    :retry(e) | :busy(e) | :give_up(e, _) | :outcome_unknown(e) =>
-      error.with_retry_after(e, long_wait)
+    unsent => fail retries.reason_to_retry(mail.verdict(unsent), used_token: false)
   }
 }
 
