@@ -18,6 +18,8 @@ fn token_bytes(to: Address) -> Size { 128 + 2 * Str(to).size }
 // First tries and retries wait apart, so that mail which keeps failing holds up no new mail.
 pub data Lane { kind: Kind, is_retry: Bool }
 
+// All the lanes share one index, whose keys are this number and then a due time. Each lane has a
+// different number, so its mail is one run of that index, soonest first.
 fn Lane.key(self) -> Int {
   2 * Int(@kind) + if @is_retry { 1 } else { 0 }
 }
@@ -26,6 +28,7 @@ fn Mails.soonest_in(self, lane: Lane) -> Mail? {
   @all.filter(mail => mail.is_retry() == lane.is_retry).min_by(mail => mail.due)
 }
 
+// A row is listed once in each lane that it has mail in, at the time of the soonest.
 data MailIndexes { due: store.Index<(Int, Moment)> }
 
 MailIndexes is store.Indexes<(Text, Address), Mails> {
@@ -84,6 +87,8 @@ pub fn Backlog.next(
   now: Moment,
   is_free: fn(Address) -> Bool,
 ) -> (Address, Mail)? {
+  // Mail that's beyond the horizon counts as due, though the index has it last. So the first pass
+  // looks just there, and the second goes through the lane from its start.
   for start in [now + retries.horizon, Moment.epoch()] {
     for row in @mails.all_by(it => it.due).under(lane.key()).from((lane.key(), start)) {
       (_, to) = row.key()

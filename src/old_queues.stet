@@ -8,11 +8,12 @@ import ./courier
 import ./outbox
 import ./state { database, State }
 
-data Mails {}
-Mails is jobs.Queue { name = "mails" }
+// The queues' names are in the saved data, so they can't change.
+data TokenJobs {}
+TokenJobs is jobs.Queue { name = "mails" }
 
-data Notices {}
-Notices is jobs.Queue { name = "notices" }
+data NoticeJobs {}
+NoticeJobs is jobs.Queue { name = "notices" }
 
 const accounts_per_change = 20
 
@@ -21,7 +22,7 @@ pub fn run() {
   move_waiting_mail()
 
   // Any job that's left is for an account that has been deleted.
-  _ = tasks.all(() => Mails {}.run_calls(database, :exact, _ => {}), delete_given_up_mails)
+  _ = tasks.all(() => TokenJobs {}.run_calls(database, :exact, _ => {}), delete_given_up_mails)
 }
 
 // This goes account by account, because running a queue takes memory that its jobs may have filled.
@@ -38,22 +39,22 @@ fn move_waiting_mail() {
 }
 
 fn has_waiting_jobs() -> Bool {
-  database.jobs().count(Mails {}) + database.jobs().count(Notices {}) > 0
+  database.jobs().count(TokenJobs {}) + database.jobs().count(NoticeJobs {}) > 0
 }
 
 fn move_mail(edit state: State, edit tx: saved_state.Tx, address: Address) {
-  for _ in 0..Mails {}.count_for(tx, Str(address)) {
+  for _ in 0..TokenJobs {}.count_for(tx, Str(address)) {
     courier.post(edit state, edit tx, :token, address)
   }
 
   outbox.queue_next(edit state, edit tx, address)
-  Mails {}.remove_for(edit tx, Str(address))
-  Notices {}.remove_for(edit tx, Str(address))
+  TokenJobs {}.remove_for(edit tx, Str(address))
+  NoticeJobs {}.remove_for(edit tx, Str(address))
 }
 
 // Earlier builds kept these for 30 days, each with its address.
 fn delete_given_up_mails() {
-  while database.jobs().count_given_up(Mails {}) > 0 and tasks.sleep(10s) is :woke {
+  while database.jobs().count_given_up(TokenJobs {}) > 0 and tasks.sleep(10s) is :woke {
     delete_some_given_up_mails() catch e {
       Log.line("can't delete the mails that were given up: {e}")
     }
@@ -61,10 +62,10 @@ fn delete_given_up_mails() {
 }
 
 fn delete_some_given_up_mails() {
-  failed = store.read_state(database.jobs(), all => all.stuck(Mails {}, most: 1_000))
+  failed = store.read_state(database.jobs(), all => all.stuck(TokenJobs {}, most: 1_000))
   state.change_queues(database, tx => {
     for job in failed {
-      if job.is_given_up { Mails {}.cancel(edit tx, job) }
+      if job.is_given_up { TokenJobs {}.cancel(edit tx, job) }
     }
   })
 }

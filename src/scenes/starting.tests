@@ -42,11 +42,11 @@ test "the server won't start unless MAIL_FROM is an address" {
 // ## An earlier build's data
 
 // These stand for the queues in which earlier builds kept their mail.
-data Mails {}
-Mails is jobs.Queue { name = "mails" }
+data TokenJobs {}
+TokenJobs is jobs.Queue { name = "mails" }
 
-data Notices {}
-Notices is jobs.Queue { name = "notices" }
+data NoticeJobs {}
+NoticeJobs is jobs.Queue { name = "notices" }
 
 // With EARLIER set, this first leaves the jobs that an earlier build would have: one that it gave
 // up, a token for Ann and the notice of a lock for Bo.
@@ -61,15 +61,15 @@ fn upgraded_main() -> u8 {
 fn leave_old_jobs() {
   with saved_state.Store = database.open() {
     database.upkeep().run(() => {
-      state.change_queues(database, tx => Mails {}.add(edit tx, nobody, nobody))
+      state.change_queues(database, tx => TokenJobs {}.add(edit tx, nobody, nobody))
       _ = tasks.within(1s, () => {
-        Mails {}.run_calls(database, :exact, _ => fail jobs.give_up(error.other("refused")))
+        TokenJobs {}.run_calls(database, :exact, _ => fail jobs.give_up(error.other("refused")))
       })
 
       database.change(rules.no_caller(), (saved, tx) => {
-        Mails {}.add(edit tx, ann, ann)
+        TokenJobs {}.add(edit tx, ann, ann)
         saved.set_locked(Address(bo), true, tx.now)
-        Notices {}.add(edit tx, bo, bo)
+        NoticeJobs {}.add(edit tx, bo, bo)
       })
     })
   }
