@@ -1,13 +1,15 @@
 // One account, and the rules for changing it. Other modules can't write its fields.
 import server/store
 import ./notices { Notice }
-import ./tokens { Digest }
 
 pub const max_tokens_per_window = 3
 pub const window = 1h
 
 // This is as long as the window, so the last token still works while more are being refused.
 pub const token_lifetime = 1h
+
+// What's saved in place of a token, so that a copy of the data can't be used to reset a password.
+pub type Digest = [u8; 32]
 
 pub data IssuedToken { digest: Digest, issued_at: Moment }
 

@@ -1,3 +1,5 @@
+import ./tokens
+
 const noon = Moment.from_seconds(1_800_000_000)
 
 fn token_number(number: Int) -> Digest { tokens.digest(tokens.seal("token {number}")) }

@@ -7,13 +7,14 @@ import server/config
 import server/credentials
 import server/rules
 import server/saved_state
+import ./accounts { Digest }
 import ./address { Address }
 import ./outbox
 import ./protocol { Action, Reply, Request }
 import ./rationed_log { RationedLog }
 import ./resets
 import ./state { database, State }
-import ./tokens { Digest }
+import ./tokens
 
 pub fn run(request: Request, client: net.Conn, staff_keys: config.Tokens) -> Reply {
   // A reset request gets OK unless the one change that queues it fails.

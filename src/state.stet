@@ -5,11 +5,10 @@ import server/marks
 import server/rules
 import server/saved_state
 import server/store
-import ./accounts { Account }
+import ./accounts { Account, Digest }
 import ./address { Address }
 import ./backlog { Backlog }
 import ./notices { Notice }
-import ./tokens { Digest }
 
 pub data Deletion {}
 pub data AccountIndexes { token_expiry: store.Due, deletion: store.Due<Deletion> }

@@ -5,6 +5,7 @@ import settings
 import sha256
 import smtp
 import server/mail
+import ./accounts { Digest }
 import ./address { Address }
 import ./notices { Notice }
 import ./retries
@@ -15,9 +16,6 @@ const random_bytes = 16
 // It has no `to` list, so it can't be passed to any port, and it can't be printed or saved.
 pub sealed Sealed
 pub type Token = Sealed<Text>
-
-// What's saved in place of a token, so that a copy of the data can't be used to reset a password.
-pub type Digest = [u8; 32]
 
 fn generate() -> Token { Sealed(codec.hex(Random.bytes(random_bytes))) }
 
