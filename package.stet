@@ -7,5 +7,8 @@ limits src/main.stet
   may edit $DATA, data
   may connect to $SMTP
   // Tokens leave only by mail, from the one module that can read them.
-  only src/tokens may use server/mail
+  only src/tokens may use server/mail except mail.relay_plain, mail.send, mail.verdict
+  // Neither of the others can read a token. One chooses the relay, and the other sends notices.
+  only src/mailer may use mail.relay_plain
+  only src/outbox, src/tokens may use mail.send, mail.verdict
   nobody may use saved_state.Tx.skip_proof

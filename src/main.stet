@@ -11,6 +11,7 @@ import server/listener
 import server/saved_state
 import ./accounts { Account }
 import ./commands
+import ./mailer { Mailer }
 import ./old_queues
 import ./order { Order }
 import ./outbox
@@ -18,11 +19,11 @@ import ./resets
 import ./state { database }
 import ./talk
 import ./throttle { Throttle }
-import ./tokens { Mailer }
+import ./tokens
 
 // A token is only issued as it's mailed, and only spent by CONFIRM. The store's rule issues one to
 // a copy of an account, to check a change.
-claim never uses Account.issue except [Mailer.send_new_token, state.keeps_token_count]
+claim never uses Account.issue except [tokens.send_new, state.keeps_token_count]
 claim never uses Account.redeem except [commands.confirm]
 
 // Only staff add, lock, unlock or remove an account, and only the queue that mails a notice forgets
@@ -39,8 +40,8 @@ claim never uses account.MemoryLoginCache.new except [commands.log_in]
 claim never uses network except [
   listener.serve,
   talk.handle_connection,
-  Mailer.send_new_token,
-  Mailer.send_notice,
+  tokens.send_new,
+  outbox.send_notice,
 ]
 
 data Options is cli.Cli {

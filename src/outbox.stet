@@ -1,14 +1,18 @@
 // Mails the notices that wait in each account. A change joins a saved queue, whatever its address.
 // If that account has notices, it's then given one mail in the backlog, which is for the oldest,
 // and is followed by another until none is left. That keeps them in order.
+import smtp
 import tasks
 import server/jobs
+import server/mail
 import server/saved_state
 import ./address { Address }
 import ./courier
+import ./mailer { Mailer }
+import ./notices { Notice }
 import ./retries { Kind }
 import ./state { database, State }
-import ./tokens { Mailer }
+import ./tokens
 
 data Changes {}
 Changes is jobs.Queue { name = "changes" }
@@ -62,12 +66,47 @@ pub fn queue_next(
 }
 
 fn mail_oldest(mailer: Mailer, address: Address) {
-  claim before Mailer.send_notice(_, to, sent) {
+  claim before send_notice(_, to, sent) {
     to == address and State.oldest_notice(address: address) returned some(sent)
   }
 
-  claim if succeeds { Mailer.send_notice returned _ }
+  claim if succeeds { send_notice returned _ }
 
   notice = database.state().oldest_notice(address) else panic("only this mail removes the notice")
-  mailer.send_notice(address, notice)
+  send_notice(mailer, address, notice)
+}
+
+// Makes one try at mailing a notice. It returns once there's no need for another, because the relay
+// has taken the mail, or has refused it a day after its change.
+fn send_notice(mailer: Mailer, to: Address, notice: Notice) {
+  // It sends one mail at most, to nobody else, and makes no token.
+  claim never uses network except [mail.send]
+  claim mail.send.calls.size <= 1
+  claim before mail.send(_, sent, _) {
+    sent.to == [to.mailbox()] and sent.cc.is_empty() and sent.bcc.is_empty()
+  }
+
+  claim never uses tokens.generate
+
+  // The caller forgets a notice when this returns, so one that's under a day old has been taken.
+  claim if succeeds {
+    mail.send returned :accepted(_) or any Clock.now() returned now { now - notice.at >= 24h }
+  }
+
+  message = smtp.Mail {
+    sender: mailer.sender.mailbox(),
+    to: [to.mailbox()],
+    subject: notice.event.subject,
+    text: notice.text(to),
+  }
+
+  began = Clock.now()
+  match mail.send(mailer.relay, message, mail.Options { command_timeout: 20s }) {
+    :accepted(_) => {}
+    :rejected(receipt) | :retry(receipt)
+        if retries.drops_notice(notice.at, began, receipt.code) => {
+      Log.line("dropped a notice to {to}, refused with {receipt.code}: {notice.event.subject}")
+    }
+    unsent => fail retries.reason_to_retry(mail.verdict(unsent), used_token: false)
+  }
 }

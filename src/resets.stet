@@ -8,10 +8,11 @@ import server/jobs
 import server/saved_state
 import ./address { Address }
 import ./courier
+import ./mailer { Mailer }
 import ./retries { Kind }
 import ./state { database }
 import ./throttle { Throttle }
-import ./tokens { Mailer }
+import ./tokens
 
 const max_waiting_requests = 100_000
 
@@ -109,11 +110,11 @@ fn admit(address: Address) -> Bool {
 }
 
 fn mail_token(mailer: Mailer, address: Address) {
-  claim before Mailer.send_new_token(_, to) { to == address }
+  claim before tokens.send_new(_, to) { to == address }
 
   if database.state().is_locked(address) {
     Throttle.give_back(address)
   } else if database.state().can_issue(address, Clock.now()) {
-    mailer.send_new_token(address)
+    tokens.send_new(mailer, address)
   }
 }

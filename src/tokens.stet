@@ -1,13 +1,12 @@
 // Reset tokens. Only this module can see a token's text, and the rest of the program has its
 // digest.
 import codec
-import settings
 import sha256
 import smtp
 import server/mail
 import ./accounts { Digest }
 import ./address { Address }
-import ./notices { Notice }
+import ./mailer { Mailer }
 import ./retries
 import ./state
 
@@ -26,22 +25,10 @@ pub fn digest(token: Token) -> Digest { sha256.sha256(reveal token) }
 
 // ## Mail, which is a token's only way out
 
-pub unique type Mailer { relay: mail.Relay, sender: Address }
-
-pub fn Mailer.from_settings() -> Mailer {
-  if settings.text("SMTP") is some(relay) and relay == "log" {
-    fail settings.invalid("SMTP", "it can't be log, since that would put tokens in the log")
-  }
-
-  sender = settings.parsed("MAIL_FROM", Address.parse, "an e-mail address")
-    else fail settings.invalid("MAIL_FROM", "it isn't set")
-  Mailer { relay: mail.relay_plain("SMTP"), sender }
-}
-
 // Makes one try at mailing a token. Each try makes a new one, so none has to be saved. It's issued
 // only when the relay has all of the mail but its last line, so a try that fails sooner doesn't
 // void the old token or count against the limit.
-pub fn Mailer.send_new_token(self, to: Address) {
+pub fn send_new(mailer: Mailer, to: Address) {
   // It sends one mail at most, and to nobody else.
   claim never uses network except [mail.try_send_smtp_if]
   claim mail.try_send_smtp_if.calls.size <= 1
@@ -51,7 +38,7 @@ pub fn Mailer.send_new_token(self, to: Address) {
 
   token = generate()
   message = smtp.Mail {
-    sender: @sender.mailbox(),
+    sender: mailer.sender.mailbox(),
     to: [to.mailbox()],
     subject: "Reset your password",
     text: """
@@ -65,7 +52,7 @@ pub fn Mailer.send_new_token(self, to: Address) {
   }
 
   var was_issued = false
-  verdict = mail.try_send_smtp_if(@relay, "", message, confirm: () => {
+  verdict = mail.try_send_smtp_if(mailer.relay, "", message, confirm: () => {
     // The relay discards the mail unless this returns true, which means that its token was issued
     // to its recipient.
     claim if succeeds { state.save_token(to, digest(token)) returned result }
@@ -75,41 +62,6 @@ pub fn Mailer.send_new_token(self, to: Address) {
   })
 
   if verdict is not :done(_) { fail retries.reason_to_retry(verdict, was_issued) }
-}
-
-// Makes one try at mailing a notice. It returns once there's no need for another, because the relay
-// has taken the mail, or has refused it a day after its change.
-pub fn Mailer.send_notice(self, to: Address, notice: Notice) {
-  // It sends one mail at most, to nobody else, and makes no token.
-  claim never uses network except [mail.send]
-  claim mail.send.calls.size <= 1
-  claim before mail.send(_, sent, _) {
-    sent.to == [to.mailbox()] and sent.cc.is_empty() and sent.bcc.is_empty()
-  }
-
-  claim never uses generate
-
-  // The caller forgets a notice when this returns, so one that's under a day old has been taken.
-  claim if succeeds {
-    mail.send returned :accepted(_) or any Clock.now() returned now { now - notice.at >= 24h }
-  }
-
-  message = smtp.Mail {
-    sender: @sender.mailbox(),
-    to: [to.mailbox()],
-    subject: notice.event.subject,
-    text: notice.text(to),
-  }
-
-  began = Clock.now()
-  match mail.send(@relay, message, mail.Options { command_timeout: 20s }) {
-    :accepted(_) => {}
-    :rejected(receipt) | :retry(receipt)
-        if retries.drops_notice(notice.at, began, receipt.code) => {
-      Log.line("dropped a notice to {to}, refused with {receipt.code}: {notice.event.subject}")
-    }
-    unsent => fail retries.reason_to_retry(mail.verdict(unsent), used_token: false)
-  }
 }
 
 test "each token is new, and only its own text has its digest" {
