@@ -2,7 +2,6 @@
 import error
 import net
 import server/account
-import server/auth_throttle
 import server/config
 import server/credentials
 import server/rules
@@ -10,9 +9,10 @@ import server/saved_state
 import ./accounts { Digest }
 import ./address { Address }
 import ./outbox
-import ./protocol { Action, Reply, Request }
+import ./protocol { Reply, Request }
 import ./rationed_log { RationedLog }
 import ./resets
+import ./staff
 import ./state { database, State }
 import ./tokens
 
@@ -45,35 +45,19 @@ pub fn run(request: Request, client: net.Conn, staff_keys: config.Tokens) -> Rep
     }
   }
 
-  claim if request is :add(address, key) {
+  claim if request is :staff(command, address, key) {
     if succeeds {
-      add_account(address, key) returned result
+      staff.run(command, address, key) returned result
     } else {
-      add_account(address, key) failed _
+      staff.run(command, address, key) failed _
     }
   }
 
-  claim if request is :act(address, key, action) {
-    if succeeds {
-      act_on_account(address, action, key) returned result
-    } else {
-      act_on_account(address, action, key) failed _
-    }
-  }
-
-  // Only the commands below can reach the store.
-  claim never uses saved_state.Store except [
-    add_account,
-    act_on_account,
-    resets.request,
-    confirm,
-    log_in,
-  ]
+  // Only these commands can reach the store.
+  claim never uses saved_state.Store except [staff.run, resets.request, confirm, log_in]
 
   match request {
-    :add(address, staff_key) => add_account(address, staff_key, client, staff_keys)
-    :act(address, staff_key, action) =>
-      act_on_account(address, action, staff_key, client, staff_keys)
+    :staff(command, address, key) => staff.run(command, address, key, client, staff_keys)
     :reset(address) => {
       resets.request(address)
       :ok
@@ -81,118 +65,6 @@ pub fn run(request: Request, client: net.Conn, staff_keys: config.Tokens) -> Rep
     :confirm(address, token, password) => confirm(address, tokens.digest(token), password)
     :login(address, password) => log_in(address, password, client)
   }
-}
-
-fn add_account(address: Address, key: Str, client: net.Conn, staff_keys: config.Tokens) -> Reply {
-  // Only a staff key gets as far as the store. The reply is then OK, unless memory is short or the
-  // change fails.
-  claim before saved_state.Database.change(_, _, _) {
-    auth_throttle.verify_token_text(client, key) returned :valid(_)
-      and config.has_memory_for_growth returned true
-  }
-
-  claim saved_state.Database.state never called
-  claim if succeeds {
-    (result is :ok) == (saved_state.Database.change returned _)
-      and (result is :ok) == (auth_throttle.verify_token_text returned :valid(_))
-  } else {
-    config.has_memory_for_growth returned false or saved_state.Database.change failed _
-  }
-
-  match auth_throttle.verify_token_text(client, key, staff_keys) {
-    :valid(_) => {
-      require_memory()
-      database.change(rules.no_caller(), (state, _) => {
-        claim succeeds and State.add_account(address: address) called
-
-        state.add_account(address)
-      })
-
-      :ok
-    }
-    :invalid => :denied
-    :try_later => :unavailable
-  }
-}
-
-// Carries out LOCK, UNLOCK or REMOVE.
-fn act_on_account(
-  address: Address,
-  action: Action,
-  key: Str,
-  client: net.Conn,
-  staff_keys: config.Tokens,
-) -> Reply {
-  // As with ADD, only a staff key gets as far as the store, and the reply can't see the accounts.
-  claim before saved_state.Database.change(_, _, _) {
-    auth_throttle.verify_token_text(client, key) returned :valid(_)
-      and config.has_memory_for_growth returned true
-  }
-
-  claim saved_state.Database.state never called
-  claim if succeeds {
-    (result is :ok) == (saved_state.Database.change returned _)
-      and (result is :ok) == (auth_throttle.verify_token_text returned :valid(_))
-  } else {
-    config.has_memory_for_growth returned false or saved_state.Database.change failed _
-  }
-
-  // Each OK is logged once, under the key's name, and nothing else is.
-  claim log_action.calls.size == if succeeds and result is :ok { 1 } else { 0 }
-  claim before log_action(logged, done, name) {
-    logged == address
-      and done == action
-      and auth_throttle.verify_token_text(client, key) returned :valid(name)
-  }
-
-  claim never uses Log except [
-    log_action,
-    auth_throttle.verify_token_text,
-    saved_state.Database.change,
-  ]
-
-  match auth_throttle.verify_token_text(client, key, staff_keys) {
-    :valid(staff_name) => {
-      require_memory()
-      database.change(rules.no_caller(), (state, tx) => {
-        claim succeeds
-        claim if action is :remove {
-          State.remove_account(address: address) called
-            and resets.clear_throttle(address: address) called
-            and State.set_locked never called
-        } else {
-          State.set_locked(address: address, is_locked: action is :lock) called
-            and outbox.schedule(address: address) called
-            and State.remove_account never called
-        }
-
-        // Each queues a job for every address. If nothing were written for some, a full or slow
-        // disk would show which.
-        if action is :remove {
-          state.remove_account(address, tx.now)
-          resets.clear_throttle(edit tx, address)
-        } else {
-          state.set_locked(address, action is :lock, tx.now)
-          outbox.schedule(edit tx, address)
-        }
-      })
-
-      log_action(address, action, staff_name)
-      :ok
-    }
-    :invalid => :denied
-    :try_later => :unavailable
-  }
-}
-
-fn log_action(address: Address, action: Action, staff_name: Str) {
-  Log.line("staff command: {action.command} {address} by {staff_name}")
-}
-
-// A store that's short of memory still takes a change that adds nothing, which would show what the
-// account holds. This refuses every address a little before that.
-fn require_memory() {
-  if not config.has_memory_for_growth() { fail error.unavailable("memory is nearly full") }
 }
 
 fn confirm(address: Address, digest: Digest, password: Str) -> Reply {

@@ -16,6 +16,7 @@ import ./old_queues
 import ./order { Order }
 import ./outbox
 import ./resets
+import ./staff
 import ./state { database }
 import ./talk
 import ./throttle { Throttle }
@@ -28,9 +29,10 @@ claim never uses Account.redeem except [commands.confirm]
 
 // Only staff add, lock, unlock or remove an account, and only the queue that mails a notice forgets
 // it.
-claim never uses Account.reopen except [commands.add_account]
-claim never uses Account.remove except [commands.act_on_account]
-claim never uses Account.set_locked except [commands.act_on_account]
+claim never uses staff.change_account except [staff.run]
+claim never uses Account.reopen except [staff.change_account]
+claim never uses Account.remove except [staff.change_account]
+claim never uses Account.set_locked except [staff.change_account]
 claim never uses Account.forget_oldest_notice except [outbox.run]
 
 // No cache of right passwords outlives one login, since it would show which accounts exist.

@@ -4,16 +4,16 @@ import ./tokens { Token }
 
 pub const max_line_size = 4_096
 
-// What staff can do to an account that may exist.
-pub table Action | command: Str {
-  lock           | "LOCK"
-  unlock         | "UNLOCK"
-  remove         | "REMOVE"
+// The commands that need a staff key.
+pub table StaffCommand | word: Str {
+  add                  | "ADD"
+  lock                 | "LOCK"
+  unlock               | "UNLOCK"
+  remove               | "REMOVE"
 }
 
 pub type Request =
-  | add(address: Address, staff_key: Text)
-  | act(address: Address, staff_key: Text, action: Action)
+  | staff(command: StaffCommand, address: Address, key: Text)
   | reset(address: Address)
   | confirm(address: Address, token: Token, password: Text)
   | login(address: Address, password: Text)
@@ -35,13 +35,10 @@ pub fn parse(line: [u8]) -> Request fails Reply {
   (command, rest) = line.cut(' ')
   arguments = rest else []
   match command.utf8_lossy().upper_ascii() {
-    "ADD" => {
-      (address, staff_key) = split_word(arguments)
-      :add(parse_address(address), parse_text(staff_key))
-    }
-    "LOCK" => parse_action(arguments, :lock)
-    "UNLOCK" => parse_action(arguments, :unlock)
-    "REMOVE" => parse_action(arguments, :remove)
+    "ADD" => parse_staff_request(:add, arguments)
+    "LOCK" => parse_staff_request(:lock, arguments)
+    "UNLOCK" => parse_staff_request(:unlock, arguments)
+    "REMOVE" => parse_staff_request(:remove, arguments)
     "RESET" => :reset(parse_address(arguments))
     "CONFIRM" => {
       (address, after_address) = split_word(arguments)
@@ -56,9 +53,9 @@ pub fn parse(line: [u8]) -> Request fails Reply {
   }
 }
 
-fn parse_action(arguments: [u8], action: Action) -> Request {
-  (address, staff_key) = split_word(arguments)
-  :act(parse_address(address), parse_text(staff_key), action)
+fn parse_staff_request(command: StaffCommand, arguments: [u8]) -> Request {
+  (address, key) = split_word(arguments)
+  :staff(command, parse_address(address), parse_text(key))
 }
 
 // Returns the first word, and all that follows the space after it.
