@@ -2,28 +2,17 @@
 // that's all that its reply waits for. Only then is the account looked up, and a mail added to the
 // backlog.
 import error
-import runtime
 import tasks
 import server/jobs
 import server/saved_state
 import ./address { Address }
 import ./courier
 import ./mailer { Mailer }
+import ./memory_budget
 import ./retries { Kind }
 import ./state { database }
 import ./throttle { Throttle }
 import ./tokens
-
-const max_waiting_requests = 100_000
-
-// Requests stop short of the shares of memory at which the store refuses changes (75%, of data
-// alone) and tasks are stopped (88%), so that those which were taken can be finished. Staff are
-// refused from 70%, so a server that's full of accounts still takes some.
-const max_data_percent = 72
-const max_total_percent = 80
-
-// What a request may yet add to memory as it becomes a token, if it has the longest address.
-const bytes_per_request = 1_024
 
 // All requests have this one owner, so that their queue can be counted.
 const everyone = "everyone"
@@ -40,9 +29,10 @@ pub fn request(address: Address) {
   claim never uses saved_state.Store except [state.change_queues]
   claim if succeeds { state.change_queues returned _ } else { state.change_queues failed _ }
 
-  capacity = queue_capacity()
+  capacity = memory_budget.queue_capacity()
   state.change_queues(database, tx => {
-    // Only a full queue refuses a request.
+    // A request is refused just when the queue is at its capacity, which is less when memory is
+    // short. The store may still refuse the change.
     claim fails == (Requests {}.count_for(old tx, everyone) >= capacity)
     claim if succeeds { jobs.Queue.add<Requests> called }
 
@@ -52,24 +42,6 @@ pub fn request(address: Address) {
 
     Requests {}.add(edit tx, everyone, Text(address))
   })
-}
-
-// How many requests may wait, which is fewer when memory is short.
-fn queue_capacity() -> Int {
-  limit = runtime.read(:memory_limit) else return max_waiting_requests
-  data_used = runtime.read(:memory_long_lived) else return max_waiting_requests
-  total_used = runtime.read(:memory) else return max_waiting_requests
-  requests_that_fit(limit, data_used, total_used)
-}
-
-fn requests_that_fit(limit: Int, data_used: Int, total_used: Int) -> Int {
-  // Memory only shortens the queue once it's within 100 MiB of being 70% full.
-  claim result <= 100_000
-  claim if 0 <= data_used <= total_used <= limit / 100 * 70 - (100 << 20) { result == 100_000 }
-
-  data_room = limit / 100 * max_data_percent - data_used
-  total_room = limit / 100 * max_total_percent - total_used
-  min(max_waiting_requests, min(data_room, total_room) / bytes_per_request)
 }
 
 // Call this in a change that removes an account, so that its requests don't count against a new

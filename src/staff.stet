@@ -1,5 +1,4 @@
 // Carries out ADD, LOCK, UNLOCK and REMOVE. Each gets the same reply whatever its address has.
-import error
 import net
 import server/auth_throttle
 import server/config
@@ -7,6 +6,7 @@ import server/rules
 import server/saved_state
 import ./accounts { Account }
 import ./address { Address }
+import ./memory_budget
 import ./outbox
 import ./protocol { Reply, StaffCommand }
 import ./resets
@@ -54,7 +54,7 @@ pub fn run(
 
   match auth_throttle.verify_token_text(client, key, staff_keys) {
     :valid(staff_name) => {
-      require_memory()
+      memory_budget.require_room_for_staff()
       database.change(rules.no_caller(), (state, tx) => {
         claim succeeds and change_account(command: command, address: address) called
 
@@ -105,10 +105,4 @@ fn change_account(
 
 fn log_command(command: StaffCommand, address: Address, staff_name: Str) {
   Log.line("staff command: {command.word} {address} by {staff_name}")
-}
-
-// A store that's short of memory still takes a change that adds nothing, which would show what the
-// account holds. This refuses every address a little before that.
-fn require_memory() {
-  if not config.has_memory_for_growth() { fail error.unavailable("memory is nearly full") }
 }
