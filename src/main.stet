@@ -67,7 +67,8 @@ fn main() {
         talk.send_goodbye,
         background: () => {
           _ = tasks.all(
-            () => resets.run_queues(mailer),
+            () => resets.run(mailer),
+            throttle.run_upkeep,
             () => outbox.run(mailer),
             old_queues.run,
             state.forget_expired_tokens,

@@ -20,10 +20,6 @@ const everyone = "everyone"
 data Requests {}
 Requests is jobs.Queue { name = "requests" }
 
-// The removed addresses that the throttle has yet to forget.
-data Removals {}
-Removals is jobs.Queue { name = "removals" }
-
 // Saves a request. Nothing here may depend on the accounts, since the caller can see it fail.
 pub fn request(address: Address) {
   claim never uses saved_state.Store except [state.change_queues]
@@ -44,21 +40,13 @@ pub fn request(address: Address) {
   })
 }
 
-// Call this in a change that removes an account, so that its requests don't count against a new
-// one. It writes the same for any address.
-pub fn clear_throttle(edit tx: saved_state.Tx, address: Address) {
-  claim jobs.Queue.add<Removals> called
-
-  Removals {}.add(edit tx, everyone, Text(address))
-}
-
-// Works through the queues until the server stops.
-pub fn run_queues(mailer: Mailer) {
+// Works through the requests, and their mail, until the server stops.
+pub fn run(mailer: Mailer) {
   _ = tasks.all(
     () => Requests {}.run(
       database,
       :exact,
-      job => admit(address_of(job)),
+      job => admit(Address(job.value)),
       (state, tx, address, is_admitted) => {
         if is_admitted {
           courier.post(edit state, edit tx, :token, Address(address), Kind.token.random_delay())
@@ -66,13 +54,7 @@ pub fn run_queues(mailer: Mailer) {
       },
     ),
     () => courier.run(:token, address => mail_token(mailer, address), (_, _, _) => {}),
-    () => Removals {}.run_calls(database, :exact, job => Throttle.forget(address_of(job))),
-    () => while tasks.sleep(1m) is :woke { Throttle.forget_expired(Clock.monotonic()) },
   )
-}
-
-fn address_of(job: jobs.Job<Text>) -> Address {
-  Address.of(job.value) else panic("only addresses are queued")
 }
 
 // A request that can't get a token isn't counted, so a stranger can't use up the owner's requests

@@ -9,8 +9,8 @@ import ./address { Address }
 import ./memory_budget
 import ./outbox
 import ./protocol { Reply, StaffCommand }
-import ./resets
 import ./state { database, State }
+import ./throttle
 
 pub fn run(
   command: StaffCommand,
@@ -82,7 +82,7 @@ fn change_account(
     :lock | :unlock => State.set_locked(address: address, is_locked: command is :lock) called
       and outbox.schedule(address: address) called
     :remove => State.remove_account(address: address) called
-      and resets.clear_throttle(address: address) called
+      and throttle.schedule_forgetting(address: address) called
   }
 
   // No command does another's work.
@@ -98,7 +98,7 @@ fn change_account(
     }
     :remove => {
       state.remove_account(address, tx.now)
-      resets.clear_throttle(edit tx, address)
+      throttle.schedule_forgetting(edit tx, address)
     }
   }
 }

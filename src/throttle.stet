@@ -1,8 +1,12 @@
 // Limits how many reset requests are acted on for each account. That bounds the mail that can pile
 // up for it while the relay is down or rejects it. The limit on the tokens themselves is saved with
 // the account.
+import tasks
+import server/jobs
+import server/saved_state
 import ./accounts
 import ./address { Address }
+import ./state { database }
 
 pub shared port Throttle = Windows { allow, give_back, forget, forget_expired }
 
@@ -28,11 +32,11 @@ pub fn Windows.give_back(edit self, address: Address) {
   if edit @by_account.get(address) is some(times) { _ = times.pop() }
 }
 
-pub fn Windows.forget(edit self, address: Address) { _ = @by_account.swap_remove(address) }
+fn Windows.forget(edit self, address: Address) { _ = @by_account.swap_remove(address) }
 
 // Frees the windows in which nothing counts any more, or a flood of requests would leave memory
 // full for good.
-pub fn Windows.forget_expired(edit self, now: MonotonicTime) {
+fn Windows.forget_expired(edit self, now: MonotonicTime) {
   size_before = @by_account.size
   @by_account.retain((_, times) => times.any(time => now - time < accounts.window))
   if @by_account.size < size_before { @by_account.shrink_to_fit() }
@@ -46,4 +50,26 @@ test "a window is freed once its last request is an hour old, and no sooner" {
   expect windows.by_account.has(ann)
   windows.forget_expired(start + 70m)
   expect windows.by_account.is_empty()
+}
+
+// ## Upkeep
+
+// The removed addresses that have yet to be forgotten.
+data Removals {}
+Removals is jobs.Queue { name = "removals" }
+
+// Call this in a change that removes an account, so that its requests don't count against a new
+// one. It writes the same for any address.
+pub fn schedule_forgetting(edit tx: saved_state.Tx, address: Address) {
+  claim jobs.Queue.add<Removals> called
+
+  Removals {}.add(edit tx, "everyone", Text(address))
+}
+
+// Runs until the server stops.
+pub fn run_upkeep() {
+  _ = tasks.all(
+    () => Removals {}.run_calls(database, :exact, job => Throttle.forget(Address(job.value))),
+    () => while tasks.sleep(1m) is :woke { Throttle.forget_expired(Clock.monotonic()) },
+  )
 }
