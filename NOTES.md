@@ -31,17 +31,20 @@
 
 ### Staff commands
 - A staff command that changes nothing waits for the disk, and can fail, just as one that changes an account does.
+- The log's line for an `OK` names the key, and never shows it, as in `staff command: LOCK "ann@example.com" by sam`.
+- A removed address is treated as one with no account. It stays in the data, with the times of its last tokens, for an hour, or until its last notice has gone if that's later.
 - A LOGIN or CONFIRM that overlaps a LOCK or a REMOVE may count as coming before it, and any password that it set is then gone too. A reset request that's waiting gets no token while the account is locked or removed. If it's still waiting at the UNLOCK or the ADD, it may be mailed or dropped.
 
 ### Mail
-- A mail's first try is put off by a random time, of up to a second for a token and up to 100 ms for a notice.
-- A mail that fails is tried again. While the relay is down, the waits double from a second to five minutes. The wait is usually five minutes after a deferral or a refusal, and always if the try used up a token or the relay's answer was lost. A crash or a lost answer can so lead to a second mail.
+- A notice gives the address, the time of the change in UTC and what the owner should do. No reply waits for it. A command that changes nothing has none, but a reset to the same password does.
+- A mail's first try is put off by a random time, of up to a second for a token and up to 100 ms for a notice. Up to 100 new tokens are mailed at once, and up to 100 that are being tried again. Notices have as many places of their own.
+- A mail that fails is tried again, whatever the relay's code and whichever step it answers. While the relay is down, the waits double from a second to five minutes. The wait is usually five minutes after a deferral or a refusal, and always if the try used up a token or the relay's answer was lost. A crash or a lost answer can lead to a second mail.
 - A token's mail is tried for an hour from its first failure, with a new token each time, until the account has had its three. A try that fails at the mail's very end counts as one of them, and voids the old token. So three such failures, over ten minutes, leave the owner with no token for the rest of the hour.
-- A notice is dropped at its first 5xx once its change is a day old, even if it spent that day behind another or in an outage, and even if the 5xx is the relay's greeting.
-- Notices that are waiting at a removal still go out, ahead of any for a new account at that address.
+- A notice is dropped at its first 5xx once its change is a day old, and the log says so. That holds even if it spent the day behind another or in an outage, and even if the 5xx is the relay's greeting. A deferral or an outage never drops one.
+- An account's later notices wait behind one that's failing, but its tokens don't. Notices that are waiting at a removal still go out, ahead of any for a new account at that address.
 
 ### The clock
-- A token's hour, the count of tokens and a notice's day go by the machine's clock. A token is refused while the clock is before its issue, so one from a clock that was a day fast works for an hour the next day. If the clock is set back by under a minute, new mail waits for it to catch up. After any step back, mail that was already waiting may be up to ten minutes late.
+- A token is refused while the clock is before its issue, so one from a clock that was a day fast works for an hour the next day. If the clock is set back by under a minute, new mail waits for it to catch up. After any step back, mail that was already waiting may be up to ten minutes late.
 
 ### Memory and disk
 - Staff commands get `ERR unavailable` once the data fills 70% of the memory limit, or the disk is full, so staff can't even lock or remove an account until there's room.
@@ -49,4 +52,5 @@
 - An account that's been reset holds more memory for an hour, so on a server with little to spare, those refusals can outlast a flood of real resets by that long.
 
 ### Starting
-- The server won't start with `SMTP=log`, which would put tokens in the log.
+- The server exits with code 2, and names the setting, if MAIL_FROM isn't an address, or if SMTP is `log`, which would put tokens in the log.
+- Mail that an earlier build left waiting is sent.
