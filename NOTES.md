@@ -49,6 +49,7 @@
 ### Memory and disk
 - Staff commands get `ERR unavailable` once the data fills 70% of the memory limit, or the disk is full, so staff can't even lock or remove an account until there's room.
 - RESET gets `ERR unavailable` while 100,000 requests are waiting to be looked up, or if it could take the data past 72% of the memory limit, or all memory in use past 80%, counting a kilobyte for each that's waiting.
+- CONFIRM and LOGIN get `ERR unavailable` while there's no memory to hash a password.
 - An account that's been reset holds more memory for an hour, so on a server with little to spare, those refusals can outlast a flood of real resets by that long.
 
 ### Starting
