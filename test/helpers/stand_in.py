@@ -1,0 +1,68 @@
+#!/usr/bin/env python3
+"""Stands in for a server whose memory fills, but answers at once and saves nothing.
+
+STAND_IN has its settings, as JSON:
+- seconds: how long it runs, at most
+- refusals: for each command, the share of its requests that are refused once memory is full
+"""
+import asyncio
+import json
+import os
+import random
+import signal
+import smtplib
+import sys
+from types import SimpleNamespace
+
+CAPACITY = 8_000
+ANSWERS = {"CONFIRM": "ERR bad_token", "LOGIN": "ERR bad_login"}
+
+# What a staff command makes of each kind of address that it changes.
+CHANGES = {
+    "ADD": {"unknown": "known", "removed": "known"},
+    "LOCK": {"known": "locked"},
+    "UNLOCK": {"locked": "known"},
+    "REMOVE": {"known": "removed", "locked": "removed"},
+}
+
+settings = SimpleNamespace(**json.loads(os.environ["STAND_IN"]))
+kinds = {}
+
+
+def mail_token(address):
+    with smtplib.SMTP(os.environ["SMTP"], local_hostname="stand-in") as relay:
+        mail = f"Subject: Reset your password\n\nToken: {os.urandom(16).hex()}\n"
+        relay.sendmail(os.environ["MAIL_FROM"], address, mail)
+
+
+def is_refused(command):
+    return len(kinds) >= CAPACITY and random.random() < settings.refusals.get(command, 0)
+
+
+def answer(command, address):
+    kind = kinds.get(address, "unknown")
+    if is_refused(command):
+        return "ERR unavailable"
+    if kind in CHANGES.get(command, {}):
+        kinds[address] = CHANGES[command][kind]
+    if command == "RESET" and kind == "known":
+        mail_token(address)
+    return ANSWERS.get(command, "OK")
+
+
+async def talk(reader, writer):
+    while line := await reader.readline():
+        command, address, *_ = line.decode().split()
+        writer.write(f"{answer(command, address)}\n".encode())
+    writer.close()
+
+
+async def main():
+    signal.signal(signal.SIGTERM, lambda *_: os._exit(0))
+    host, port = sys.argv[-1].split(":")
+    await asyncio.start_server(talk, host, port, backlog=1000)
+    print("listening on", port, flush=True)
+    await asyncio.sleep(settings.seconds)
+
+
+asyncio.run(main())
