@@ -4,8 +4,11 @@
 STAND_IN has its settings, as JSON:
 - seconds: how long it runs, at most
 - refusals: for each command, the share of its requests that are refused once memory is full
+- leak: a command, a kind of address, and the share that's refused for that kind instead
+- loses_mail: whether it mails only every other token
 """
 import asyncio
+import itertools
 import json
 import os
 import random
@@ -25,8 +28,11 @@ CHANGES = {
     "REMOVE": {"known": "removed", "locked": "removed"},
 }
 
-settings = SimpleNamespace(**json.loads(os.environ["STAND_IN"]))
+DEFAULTS = {"leak": None, "loses_mail": False}
+
+settings = SimpleNamespace(**DEFAULTS | json.loads(os.environ["STAND_IN"]))
 kinds = {}
+losses = itertools.cycle([False, settings.loses_mail])
 
 
 def mail_token(address):
@@ -35,17 +41,20 @@ def mail_token(address):
         relay.sendmail(os.environ["MAIL_FROM"], address, mail)
 
 
-def is_refused(command):
-    return len(kinds) >= CAPACITY and random.random() < settings.refusals.get(command, 0)
+def is_refused(command, kind):
+    share = settings.refusals.get(command, 0)
+    if settings.leak and settings.leak[:2] == [command, kind]:
+        share = settings.leak[2]
+    return len(kinds) >= CAPACITY and random.random() < share
 
 
 def answer(command, address):
     kind = kinds.get(address, "unknown")
-    if is_refused(command):
+    if is_refused(command, kind):
         return "ERR unavailable"
     if kind in CHANGES.get(command, {}):
         kinds[address] = CHANGES[command][kind]
-    if command == "RESET" and kind == "known":
+    if command == "RESET" and kind == "known" and not next(losses):
         mail_token(address)
     return ANSWERS.get(command, "OK")
 
