@@ -8,6 +8,7 @@ STAND_IN has its settings, as JSON:
 - loses_mail: whether it mails only every other token
 """
 import asyncio
+import contextlib
 import itertools
 import json
 import os
@@ -36,9 +37,11 @@ losses = itertools.cycle([False, settings.loses_mail])
 
 
 def mail_token(address):
-    with smtplib.SMTP(os.environ["SMTP"], local_hostname="stand-in") as relay:
-        mail = f"Subject: Reset your password\n\nToken: {os.urandom(16).hex()}\n"
-        relay.sendmail(os.environ["MAIL_FROM"], address, mail)
+    with contextlib.closing(smtplib.SMTP(os.environ["SMTP"], local_hostname="stand-in")) as relay:
+        relay.docmd("RCPT", f"TO:<{address}>")
+        relay.docmd("DATA")
+        relay.send(f"Subject: Reset your password\r\n\r\nToken: {os.urandom(16).hex()}\r\n.\r\n")
+        relay.getreply()
 
 
 def is_refused(command, kind):
