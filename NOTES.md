@@ -1,5 +1,8 @@
 # Notes
 
+## Open question
+- Should CONFIRM have memory set aside for its hash, as LOGIN has from 112 MB? The library's reserve is for logins alone. So with 112 MB, or with 128 MB and many busy connections, a server that's full of accounts still refuses CONFIRM. For now that's a limit in README.md.
+
 ## Rules that must always hold
 1. My token works at most once, only before it expires, and only for my account.
 2. Once I'm sent a new token, my old one is void.
@@ -49,8 +52,8 @@
 ### Memory and disk
 - Staff commands get `ERR unavailable` once the data fills 70% of the memory limit, or the disk is full, so staff can't even lock or remove an account until there's room.
 - RESET gets `ERR unavailable` while 100,000 requests are waiting to be looked up, or if it could take the data past 72% of the memory limit, or all memory in use past 80%, counting a kilobyte for each that's waiting.
-- CONFIRM and LOGIN get `ERR unavailable` while there's no memory to hash a password.
-- An account that's been reset holds more memory for an hour, so on a server with little to spare, those refusals can outlast a flood of real resets by that long.
+- Near those shares of memory, refusals come and go, whatever the address. So a full server still takes a staff command now and then, and may refuse one RESET and take the next.
+- An account that's been reset holds more memory for an hour, so on a server with little to spare, those refusals, and those of a hash, can outlast a flood of real resets by that long.
 
 ### Starting
 - The server exits with code 2, and names the setting, if MAIL_FROM isn't an address, or if SMTP is `log`, which would put tokens in the log.
