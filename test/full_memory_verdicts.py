@@ -12,7 +12,8 @@ import time
 from pathlib import Path
 
 CHECK = Path(__file__).resolve().parent.parent / "slow" / "full_memory.py"
-STAND_IN = Path(__file__).resolve().parent / "helpers" / "stand_in.py"
+STAND_IN = Path(__file__).resolve().parent / "stand_in.py"
+PROGRAM = Path.cwd() / "stand_in"
 MAX_SECONDS = 45
 
 STAFF_COMMANDS = ["ADD", "LOCK", "UNLOCK", "REMOVE"]
@@ -24,7 +25,7 @@ def run_check(**settings):
     """Returns the last line of the check's complaint, or None if it passes."""
     print(settings, flush=True)
     environment = os.environ | {
-        "PROGRAM": str(STAND_IN), "STAND_IN": json.dumps(settings | {"seconds": MAX_SECONDS}),
+        "PROGRAM": str(PROGRAM), "STAND_IN": json.dumps(settings | {"seconds": MAX_SECONDS}),
     }
     started = time.monotonic()
     check = subprocess.run([sys.executable, CHECK], env=environment, capture_output=True, text=True)
@@ -79,6 +80,9 @@ def check_lost_mail():
 def check_refusal_of_every_reset():
     assert_fails("no RESET got OK", refusals=draw_refusals() | {"RESET": 1})
 
+
+PROGRAM.write_text(f"#!{sys.executable}\n{STAND_IN.read_text()}")
+PROGRAM.chmod(0o755)
 
 check_chance_refusal_of_resets()
 check_trickle_of_additions()

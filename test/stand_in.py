@@ -1,4 +1,3 @@
-#!/usr/bin/env python3
 """Stands in for a server whose memory fills, but answers at once and saves nothing.
 
 STAND_IN has its settings, as JSON:
